@@ -1,0 +1,28 @@
+// Squares, and the four directions between them. As on a screen, y grows downward.
+
+pub table Direction | dx: Int | dy: Int | arrow: Str {
+  down              | 0       | 1       | "↓"
+  left              | -1      | 0       | "←"
+  up                | 0       | -1      | "↑"
+  right             | 1       | 0       | "→"
+}
+
+pub data Spot { x: Int, y: Int }
+
+pub fn Spot.toward(self, direction: Direction, steps: Int = 1) -> Spot {
+  Spot { x: @x + direction.dx * steps, y: @y + direction.dy * steps }
+}
+
+// This is the order of a page of text: higher squares first, and then from left to right.
+pub fn Spot.is_before(self, other: Spot) -> Bool {
+  @y < other.y or (@y == other.y and @x < other.x)
+}
+
+// Of any two squares exactly one comes first, and the order never goes round in a circle.
+pub proof fn order_has_no_ties(a: Spot, b: Spot, c: Spot) {
+  claim a == b or a.is_before(b) != b.is_before(a)
+  claim if a.is_before(b) and b.is_before(c) { a.is_before(c) }
+}
+
+expect Spot { x: 2, y: 5 }.toward(:up, steps: 3) == Spot { x: 2, y: 2 }
+expect Spot { x: 9, y: 0 }.is_before(Spot { x: 0, y: 1 })
