@@ -32,6 +32,9 @@ pub fn House.new(take plan: Plan) -> House {
 
 pub fn House.gravity(self, room: Room) -> Direction { @downs[Int(room)] }
 
+// The square that a piece here is pulled toward. Only a room pulls.
+pub fn House.below(self, spot: Spot) -> Spot? { spot.toward(@gravity(try @plan.room_at(spot))) }
+
 pub fn House.kind_at(self, spot: Spot) -> Kind? {
   @pieces.first_where(piece => piece.at == spot)?.kind
 }

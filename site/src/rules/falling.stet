@@ -1,0 +1,138 @@
+// How everything falls after a word is read.
+//
+// Time passes in beats, and in a beat each piece falls at most one square, the way of the room that
+// it's in. Of the pieces that can fall, the one that comes first in reading order always goes next.
+// A piece that comes back to a square that it has left is caught there for the rest of the turn.
+import ./grid { Spot }
+import ./house { House }
+
+// A piece has the same index in `house.pieces`, in `trails` and in each of the `frames`.
+pub type Fall {
+  pub readonly house: House,
+  // These are the squares that each piece has left, in order.
+  pub readonly trails: List<List<Spot>>,
+  // This is where the pieces were at the start, and after each beat.
+  pub readonly frames: List<List<Spot>>,
+}
+  claim @trails.size == @house.pieces.size
+  // No piece leaves a square twice, so none goes past its first repeated position.
+  claim every trail in @trails { has_no_repeats(trail) }
+  // Every move is one square long, and goes the way of the room that it starts in.
+  claim every i, trail in @trails { follows_gravity(@house, trail, @house.pieces[i].at) }
+
+spec fn has_no_repeats(trail: [Spot]) -> Bool {
+  every later in 0..trail.size {
+    every earlier in 0..later { trail[earlier] != trail[later] }
+  }
+}
+
+spec fn follows_gravity(house: House, trail: [Spot], end: Spot) -> Bool {
+  every i, spot in trail { house.below(spot) == (trail.get(i + 1) else end) }
+}
+
+// The two houses differ at most in where their pieces are.
+pub spec fn is_rearranged(before: House, after: House) -> Bool {
+  identical(after.plan, before.plan)
+    and after.downs == before.downs
+    and after.pieces.size == before.pieces.size
+    and every i, piece in before.pieces { after.pieces[i].kind == piece.kind }
+}
+
+pub fn settle(house: House) -> Fall {
+  claim terminates
+  claim result.began_with(house)
+
+  // Nothing is left hanging in the air, unless it was caught circling.
+  claim every i, piece in result.house.pieces {
+    if result.house.below(piece.at) is some(to) and result.house.has_space(piece.kind, to) {
+      result.trails[i].has(piece.at)
+    }
+  }
+
+  trails = List.filled(house.pieces.size, List<Spot>())
+  var fall = Fall { house, trails, frames: [house.pieces.map(piece => piece.at)] }
+  loop {
+    invariant fall.began_with(house)
+    decreases fall.moves_left()
+
+    if not fall.beat() { return fall }
+    fall.frames.push(fall.house.pieces.map(piece => piece.at))
+  }
+}
+
+pub spec fn Fall.began_with(self, start: House) -> Bool {
+  is_rearranged(start, @house) and every i, piece in start.pieces { @origin(i) == piece.at }
+}
+
+spec fn Fall.continues(self, earlier: Fall) -> Bool {
+  is_rearranged(earlier.house, @house)
+    and every i in 0..@trails.size { @origin(i) == earlier.origin(i) }
+}
+
+spec fn Fall.origin(self, index: Int) -> Spot {
+  @trails[index].first() else @house.pieces[index].at
+}
+
+// A piece can leave each square of the house once at most, which is why every fall ends.
+spec fn Fall.moves_left(self) -> Int {
+  @trails.sum(trail => max(@house.plan.tiles.size - trail.size, 0))
+}
+
+pub fn Fall.is_caught(self, index: Int) -> Bool { @trails[index].has(@house.pieces[index].at) }
+
+// Returns false if nothing could move. A piece may follow into a square that was left in the same
+// beat, so a stack falls in one piece whichever way it's going.
+fn Fall.beat(edit self) -> Bool {
+  claim if result { @moves_left() < old @moves_left() }
+  claim result or every i in 0..@trails.size { not @can_fall(i) }
+  claim @continues(old self)
+
+  var has_moved = List.filled(@trails.size, false)
+  while @next_to_fall(has_moved) is some(index) {
+    invariant @continues(old self) and has_moved.size == @trails.size
+    invariant @moves_left() + Int(has_moved.has(true)) <= old @moves_left()
+    decreases @moves_left()
+
+    @drop(index)
+    has_moved[index] = true
+  }
+
+  has_moved.has(true)
+}
+
+fn Fall.next_to_fall(self, has_moved: [Bool]) -> Int? {
+  proved require has_moved.size == @trails.size
+  claim if result is some(i) { 0 <= i < @trails.size and not has_moved[i] and @can_fall(i) }
+
+  // No piece that's ready to fall is passed over for one that comes later in reading order.
+  claim every i, piece in @house.pieces {
+    if not has_moved[i] and @can_fall(i) {
+      result is some(chosen) and (chosen == i or @house.pieces[chosen].at.is_before(piece.at))
+    }
+  }
+
+  var first: Int? = none
+  for i, piece in @house.pieces {
+    if first is some(rival) and @house.pieces[rival].at.is_before(piece.at) { continue }
+    if not has_moved[i] and @can_fall(i) { first = i }
+  }
+
+  first
+}
+
+fn Fall.can_fall(self, index: Int) -> Bool {
+  piece = @house.pieces[index]
+  to = @house.below(piece.at) else return false
+  @house.has_space(piece.kind, to) and not @is_caught(index)
+}
+
+fn Fall.drop(edit self, index: Int) {
+  proved require 0 <= index < @trails.size and @can_fall(index)
+  claim @moves_left() < old @moves_left()
+  claim @continues(old self)
+
+  from = @house.pieces[index].at
+  @house.move(index, @house.below(from) else never)
+  @trails[index].push(from)
+  proof pigeonhole(@trails[index], spot => spot, @house.plan.tiles.keys())
+}
