@@ -26,3 +26,20 @@ pub proof fn order_has_no_ties(a: Spot, b: Spot, c: Spot) {
 
 expect Spot { x: 2, y: 5 }.toward(:up, steps: 3) == Spot { x: 2, y: 2 }
 expect Spot { x: 9, y: 0 }.is_before(Spot { x: 0, y: 1 })
+
+// A straight run of squares, in the order that they're read.
+pub data Line { start: Spot, direction: Direction, length: Size }
+
+pub fn Line.spot(self, index: Int) -> Spot { @start.toward(@direction, steps: index) }
+
+pub fn Line.end(self) -> Spot { @spot(@length - 1) }
+
+pub fn Line.covers(self, spot: Spot) -> Bool {
+  claim result == any i in 0..@length { @spot(i) == spot }
+
+  for i in 0..@length {
+    if @spot(i) == spot { return true }
+  }
+
+  false
+}

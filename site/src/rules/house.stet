@@ -1,5 +1,5 @@
 // A house at one moment: its plan, which way each room falls, and where everything lies.
-import ./grid { Direction, Spot }
+import ./grid { Direction, Line, Spot }
 import ./plan { Plan, Room }
 
 pub type Kind = basket | block(letter: u8)
@@ -61,3 +61,5 @@ pub fn House.move(edit self, index: Int, to: Spot) {
 }
 
 pub fn House.swing(edit self, room: Room, direction: Direction) { @downs[Int(room)] = direction }
+
+pub fn House.clear(edit self, line: Line) { @pieces.retain(piece => not line.covers(piece.at)) }

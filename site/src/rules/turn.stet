@@ -1,0 +1,91 @@
+// A turn: a word is read and vanishes, its room's gravity swings, and everything falls.
+import ./falling { Fall, settle }
+import ./grid { Direction, Line }
+import ./house { House }
+import ./plan { Room }
+import ./words
+
+pub type Refusal = too_short | has_gap | not_listed(letters: Text)
+
+pub data Turn { word: Text, line: Line, room: Room, fall: Fall }
+
+pub fn play(house: House, line: Line) -> Turn {
+  claim terminates
+  claim succeeds == is_readable(house, line)
+
+  // The room where the word starts now falls the way that it was read, and no other room changes.
+  claim if succeeds {
+    every room: Room {
+      result.fall.house.gravity(room)
+        == if house.plan.room_at(line.start) == room { line.direction } else { house.gravity(room) }
+    }
+  }
+
+  // The word's blocks vanish, and no other piece is lost, added or changed.
+  spec kept = house.pieces.filter(piece => not line.covers(piece.at))
+  claim if succeeds {
+    result.fall.house.pieces.size == kept.size
+      and every i, piece in kept { result.fall.house.pieces[i].kind == piece.kind }
+  }
+
+  // No word makes the cat vanish.
+  claim if succeeds and has_cat(house) { has_cat(result.fall.house) }
+
+  word = word_on(house, line)
+  room = house.plan.room_at(line.start) else panic("a block is always in a room")
+  var swung = copy house
+  swung.clear(line)
+  swung.swing(room, line.direction)
+  Turn { word, line, room, fall: settle(swung) }
+}
+
+spec fn has_cat(house: House) -> Bool {
+  any piece in house.pieces { piece.kind == :basket }
+}
+
+fn is_readable(house: House, line: Line) -> Bool {
+  line.length >= words.shortest
+    and letters_on(house, line) is some(letters)
+    and words.is_word(letters)
+}
+
+fn word_on(house: House, line: Line) -> Text {
+  letters = letters_on(house, line) else fail Refusal.has_gap
+  if line.length < words.shortest { fail Refusal.too_short }
+  if not words.is_word(letters) { fail Refusal.not_listed(letters.utf8_lossy()) }
+  letters.utf8_lossy()
+}
+
+// Returns none unless every square of the line holds a block.
+pub fn letters_on(house: House, line: Line) -> List<u8>? {
+  claim if result is some(letters) {
+    letters.size == line.length
+      and every i, letter in letters { house.kind_at(line.spot(i)) == some(:block(letter)) }
+  } else {
+    any i in 0..line.length { house.kind_at(line.spot(i)) is not some(:block(_)) }
+  }
+
+  var found = List<u8>()
+  for i in 0..line.length {
+    some(:block(letter)) = house.kind_at(line.spot(i)) else return none
+    found.push(letter)
+  }
+
+  found
+}
+
+// Every word that could be read now.
+pub fn readable_lines(house: House) -> List<Line> {
+  var found = List<Line>()
+  for piece in house.pieces {
+    for direction in Direction.all {
+      var line = Line { start: piece.at, direction, length: words.shortest }
+      while letters_on(house, line) is some(letters) {
+        if words.is_word(letters) { found.push(line) }
+        line.length += 1
+      }
+    }
+  }
+
+  found
+}
