@@ -12,7 +12,8 @@ pub fn solve(start: House) -> List<Line>? {
   var waiting = Deque<Route>(), seen = Set<Position>()
   waiting.push_back(Route { house: start, lines: [] })
   while waiting.pop_front() is some(route) {
-    for line in readable_lines(route.house) {
+    // If TRAP and RAP both work, TRAP makes the better hint.
+    for line in readable_lines(route.house).sorted_by(found => -found.length) {
       turn = play(route.house, line) catch _ { panic("a readable line was refused") }
       house = turn.fall.house
       if house.is_cat_out() { return route.lines + [line] }

@@ -1,0 +1,34 @@
+import ./rules/falling { settle }
+import ./rules/solver { solve }
+import ./rules/turn { Turn, play }
+
+fn best_turns(level: Level) -> List<Turn> {
+  var house = level.house(), turns = List<Turn>()
+  for line in solve(house) else [] {
+    turn = play(house, line)
+    house = turn.fall.house
+    turns.push(turn)
+  }
+
+  turns
+}
+
+test "every house starts at rest, with one cat and one front door" {
+  house = all[each(0..all.size)].house()
+  expect settle(house).frames.size == 1
+  expect house.pieces.count(piece => piece.kind == :basket) == 1
+  expect house.plan.tiles.count((_, tile) => tile == :front_door) == 1
+}
+
+test "every house can be solved in its par, and in no fewer words" {
+  set_time_limit(120s)
+  level = all[each(0..all.size)]
+  turns = best_turns(level)
+  expect turns.size == level.par and turns[level.par - 1].fall.house.is_cat_out()
+}
+
+test "the houses that teach a rule make use of it" {
+  expect best_turns(all[4]).any(turn => turn.fall.house.plan.room_at(turn.line.end()) != turn.room)
+  circling = best_turns(all[6])[0].fall
+  expect circling.trails.find_where(trail => trail.size > 10) is some(i) and circling.is_caught(i)
+}
