@@ -3,22 +3,22 @@ ARK ARM ART ASH ASK ASP ATE AUK AWE AWL AXE AYE BAA BAD BAG BAH BAN BAR BAT BAY 
 BID BIG BIN BIO BIT BOA BOB BOG BOO BOP BOT BOW BOX BOY BRA BRO BUD BUG BUM BUN BUS BUT BUY BYE CAB
 CAD CAM CAN CAP CAR CAT CAW COB COD COG CON COO COP COT COW COY CRY CUB CUD CUE CUP CUR CUT DAB DAD
 DAM DAY DEN DEW DID DIE DIG DIM DIN DIP DOC DOE DOG DON DOT DRY DUB DUD DUE DUG DUO DYE EAR EAT EBB
-EEL EGG EGO EKE ELF ELK ELM EMU END EON ERA ERE ERR EVE EWE EYE FAD FAN FAR FAT FAX FED FEE FEN FEW
-FEZ FIB FIG FIN FIR FIT FIX FLU FLY FOB FOE FOG FOP FOR FOX FRO FRY FUN FUR GAB GAG GAL GAP GAS GAY
-GEL GEM GET GIG GIN GNU GOB GOD GOO GOT GUM GUN GUT GUY GYM HAD HAG HAM HAS HAT HAY HEM HEN HER HEW
-HEX HEY HID HIM HIP HIS HIT HOB HOE HOG HOP HOT HOW HUB HUE HUG HUH HUM HUT ICE ICY ILK ILL IMP INK
-INN ION IRE IRK ITS IVY JAB JAM JAR JAW JAY JET JIG JOB JOG JOT JOY JUG JUT KEG KEN KEY KID KIN KIT
-KOI LAB LAD LAG LAP LAW LAX LAY LEA LED LEE LEG LEI LET LID LIE LIP LIT LOB LOG LOO LOP LOT LOW LUG
-LYE MAD MAN MAP MAR MAT MAW MAX MAY MEN MET MEW MID MIX MOB MOD MOM MOO MOP MOW MUD MUG MUM NAB NAG
-NAP NAY NET NEW NIB NIL NIP NIT NOD NOR NOT NOW NUN NUT OAF OAK OAR OAT ODD ODE OFF OFT OHM OIL OLD
-ONE OPT ORB ORC ORE OUR OUT OWE OWL OWN PAD PAL PAN PAR PAT PAW PAY PEA PEG PEN PEP PER PET PEW PIE
-PIG PIN PIP PIT PLY POD POP POT PRO PRY PUB PUG PUN PUP PUT RAG RAM RAN RAP RAT RAW RAY RED REF REP
-REV RIB RID RIG RIM RIP ROB ROD ROE ROT ROW RUB RUE RUG RUM RUN RUT RYE SAC SAD SAG SAP SAT SAW SAY
-SEA SEE SET SEW SHE SHY SIN SIP SIR SIS SIT SIX SKI SKY SLY SOB SOD SON SOP SOW SOY SPA SPY STY SUB
-SUE SUM SUN SUP TAB TAD TAG TAN TAP TAR TAT TAX TEA TEE TEN THE THY TIC TIE TIN TIP TOE TOM TON TOO
-TOP TOT TOW TOY TRY TUB TUG TUT TWO URN USE VAN VAT VET VEX VIA VIE VIM VOW WAD WAG WAN WAR WAS WAX
-WAY WEB WED WEE WET WHO WHY WIG WIN WIT WOE WOK WON WOO WOW WRY YAK YAM YAP YAW YAY YEA YEN YEP YES
-YET YEW YON YOU YUM ZAP ZEN ZIP ZOO
+EEL EGG EGO EKE ELF ELK ELM EMO EMU END EON ERA ERE ERR EVE EWE EYE FAD FAN FAR FAT FAX FED FEE FEN
+FEW FEZ FIB FIG FIN FIR FIT FIX FLU FLY FOB FOE FOG FOP FOR FOX FRO FRY FUN FUR GAB GAG GAL GAP GAS
+GAY GEL GEM GET GIG GIN GNU GOB GOD GOO GOT GUM GUN GUT GUY GYM HAD HAG HAM HAS HAT HAY HEM HEN HER
+HEW HEX HEY HID HIM HIP HIS HIT HOB HOE HOG HOP HOT HOW HUB HUE HUG HUH HUM HUT ICE ICY ILK ILL IMP
+INK INN ION IRE IRK ITS IVY JAB JAM JAR JAW JAY JET JIG JOB JOG JOT JOY JUG JUT KEG KEN KEY KID KIN
+KIT KOI LAB LAD LAG LAM LAP LAW LAX LAY LEA LED LEE LEG LEI LET LID LIE LIP LIT LOB LOG LOO LOP LOT
+LOW LUG LYE MAD MAN MAP MAR MAT MAW MAX MAY MEN MET MEW MID MIX MOB MOD MOM MOO MOP MOW MUD MUG MUM
+NAB NAG NAP NAY NET NEW NIB NIL NIP NIT NOD NOR NOT NOW NUN NUT OAF OAK OAR OAT ODD ODE OFF OFT OHM
+OIL OLD ONE OPT ORB ORC ORE OUR OUT OWE OWL OWN PAD PAL PAN PAR PAT PAW PAY PEA PEG PEN PEP PER PET
+PEW PIE PIG PIN PIP PIT PLY POD POP POT PRO PRY PUB PUG PUN PUP PUT RAD RAG RAM RAN RAP RAT RAW RAY
+RED REF REP REV RIB RID RIG RIM RIP ROB ROD ROE ROT ROW RUB RUE RUG RUM RUN RUT RYE SAC SAD SAG SAP
+SAT SAW SAY SEA SEE SET SEW SHE SHY SIN SIP SIR SIS SIT SIX SKI SKY SLY SOB SOD SON SOP SOW SOY SPA
+SPY STY SUB SUE SUM SUN SUP TAB TAD TAG TAN TAP TAR TAT TAX TEA TEE TEN THE THY TIC TIE TIN TIP TOE
+TOM TON TOO TOP TOT TOW TOY TRY TUB TUG TUT TWO URN USE VAN VAT VET VEX VIA VIE VIM VOW WAD WAG WAN
+WAR WAS WAX WAY WEB WED WEE WET WHO WHY WIG WIN WIT WOE WOK WON WOO WOW WRY YAK YAM YAP YAW YAY YEA
+YEN YEP YES YET YEW YON YOU YUM ZAP ZEN ZIP ZOO
 
 ABET ABLE ACES ACHE ACID ACME ACNE ACRE ACTS ADDS AFAR AGED AGES AHOY AIDE AIDS AILS AIMS AIRS AIRY
 AJAR AKIN ALAS ALES ALLY ALMS ALOE ALPS ALSO ALTO AMEN AMID AMOK AMPS ANEW ANTE ANTS APES APEX APPS
@@ -138,32 +138,32 @@ HOUND HOUSE HUMAN IDEAL IMAGE INLET INNER IRATE IVORY JELLY JEWEL KEEPS KNEAD KN
 KNOCK LABEL LACED LADLE LAGER LAIRS LAMPS LANCE LANES LAPEL LAPSE LARGE LASER LATCH LATER LAUGH
 LAYER LEADS LEAPS LEARN LEASE LEAST LEAVE LEDGE LEMON LEVEL LEVER LIGHT LILAC LIMES LINEN LINER
 LINES LIONS LIVER LODGE LOOMS LOOPS LOOSE LOOTS LOWER LUCKY LUNAR LUNCH MADAM MAGIC MANES MANOR
-MAPLE MARCH MATCH MATES MEALS MEATS MEDAL MELON METAL METER MILES MINED MINER MITES MODEL MONEY
-MONTH MOONS MOORS MOOSE MOTEL MOTOR MOUNT MOUSE MOUTH MUSIC NAMES NERVE NESTS NEVER NIGHT NOBLE
-NOISE NORTH NOSES NOTES NOVEL NURSE OCEAN OFTEN OLIVE ONION OPERA ORBIT ORDER ORGAN OTHER OTTER
-OUTER OVENS OWNER PAINT PAIRS PALES PANEL PANES PANTS PAPER PARSE PARTS PARTY PASTA PASTE PATCH
-PAUSE PEACE PEACH PEALS PEARL PEARS PEDAL PEEKS PEELS PERCH PESTS PETAL PIANO PIECE PILES PILOT
-PINES PLACE PLAIN PLANE PLANK PLANS PLANT PLATE PLEAD PLEAT PLOTS POINT POLAR POLES POOLS PORCH
-PORES PORTS POSTS POUND POWER PRESS PRICE PRIDE PRIME PRINT PRIZE PROSE PROUD PROWL PURRS PURSE
-QUEEN QUEST QUIET QUILT RADAR RADIO RAILS RAINS RAISE RANCH RANGE RATES RAVEN REACH REACT READS
-READY REALM REAPS REBUT RECAP REFER REGAL RELAX RELAY REMIT RENTS REPAY RESIN RESTS REVEL RIDES
-RIDGE RIGHT RINSE RIPEN RISEN RIVER ROADS ROAST ROBIN ROOFS ROOMS ROOST ROOTS ROPES ROSES ROUND
-ROUTE ROYAL RULER SAILS SAINT SALAD SALES SAUCE SCALE SCARE SCARF SCENE SCENT SCONE SCORE SCRAP
-SEALS SEATS SENSE SERVE SHADE SHAKE SHAPE SHARE SHARK SHARP SHEAR SHEEP SHEET SHELF SHELL SHINE
-SHIRT SHORE SHORT SHOUT SIREN SKATE SLANT SLAPS SLATE SLEEK SLEEP SLEET SLEPT SLICE SLIDE SLIME
-SLIPS SLOOP SLOPE SLOTH SLOTS SMALL SMART SMILE SMOKE SNACK SNAIL SNAKE SNAPS SNARE SNEAK SNIPS
-SNOOP SNORE SNORT SOFAS SOLAR SOLID SORTS SOUND SOUTH SPACE SPADE SPANS SPARE SPARK SPEAK SPEAR
-SPEED SPELL SPEND SPICE SPINE SPINS SPIRE SPITE SPLIT SPOOL SPOON SPORE SPORT SPOTS SPOUT STACK
-STAGE STAIN STAIR STAKE STALE STALK STALL STAMP STAND STARE STARS START STATE STEAL STEAM STEEL
-STEEP STEER STEMS STEPS STERN STICK STILL STING STINK STOLE STONE STOOD STOOL STOOP STOPS STORE
-STORK STORM STORY STOVE STRAP STRAW STRAY STRIP STUDY SUGAR SUNNY SWAPS SWARM SWEAT SWEEP SWEET
-SWIFT SWING SWORD TABBY TABLE TAILS TALES TAPER TAPES TASTE TEACH TEAMS TEARS THING THINK THORN
-THOSE THREE THROW TIDES TIGER TILES TIMER TIMES TIRED TOAST TODAY TONES TOOLS TORCH TOTAL TOUCH
-TOWEL TOWER TRACE TRACK TRADE TRAIL TRAIN TRAMS TRAPS TREAD TREAT TREES TREND TRIAL TRIBE TRICK
-TRIED TRIPS TROUT TRUCK TRUNK TRUST TRUTH TUBER TULIP TURNS TWINE TWIRL TWIST UNDER UNTIL UPPER
-UPSET VALUE VAPOR VERSE VISIT VOICE WAGON WALLS WARDS WARPS WARTS WASTE WATCH WATER WEAVE WHALE
-WHEAT WHEEL WHERE WHILE WHIRL WHITE WHOLE WORDS WORLD WORTH WOVEN WRITE WRONG YARNS YAWNS YEAST
-YOUNG ZEBRA
+MAPLE MARCH MATCH MATES MEALS MEATS MEDAL MEETS MELON METAL METER MILES MINED MINER MITES MODEL
+MONEY MONTH MOONS MOORS MOOSE MOTEL MOTOR MOUNT MOUSE MOUTH MUSIC NAMES NERVE NESTS NEVER NIGHT
+NOBLE NOISE NORTH NOSES NOTES NOVEL NURSE OCEAN OFTEN OLIVE ONION OPERA ORBIT ORDER ORGAN OTHER
+OTTER OUTER OVENS OWNER PAINT PAIRS PALES PANEL PANES PANTS PAPER PARSE PARTS PARTY PASTA PASTE
+PATCH PAUSE PEACE PEACH PEALS PEARL PEARS PEDAL PEEKS PEELS PERCH PESTS PETAL PIANO PIECE PILES
+PILOT PINES PLACE PLAIN PLANE PLANK PLANS PLANT PLATE PLEAD PLEAT PLOTS POINT POLAR POLES POOLS
+PORCH PORES PORTS POSTS POUND POWER PRESS PRICE PRIDE PRIME PRINT PRIZE PROSE PROUD PROWL PURRS
+PURSE QUEEN QUEST QUIET QUILT RADAR RADIO RAILS RAINS RAISE RANCH RANGE RATES RAVEN REACH REACT
+READS READY REALM REAPS REBUT RECAP REELS REFER REGAL RELAX RELAY REMIT RENTS REPAY RESIN RESTS
+REVEL RIDES RIDGE RIGHT RINSE RIPEN RISEN RIVER ROADS ROAST ROBIN ROOFS ROOMS ROOST ROOTS ROPES
+ROSES ROUND ROUTE ROYAL RULER SAILS SAINT SALAD SALES SAUCE SCALE SCARE SCARF SCENE SCENT SCONE
+SCORE SCRAP SEALS SEATS SENSE SERVE SHADE SHAKE SHAPE SHARE SHARK SHARP SHEAR SHEEP SHEET SHELF
+SHELL SHINE SHIRT SHORE SHORT SHOUT SIREN SKATE SLANT SLAPS SLATE SLEEK SLEEP SLEET SLEPT SLICE
+SLIDE SLIME SLIPS SLOOP SLOPE SLOTH SLOTS SMALL SMART SMILE SMOKE SNACK SNAIL SNAKE SNAPS SNARE
+SNEAK SNIPS SNOOP SNORE SNORT SOFAS SOLAR SOLID SORTS SOUND SOUTH SPACE SPADE SPANS SPARE SPARK
+SPEAK SPEAR SPEED SPELL SPEND SPICE SPINE SPINS SPIRE SPITE SPLIT SPOOL SPOON SPORE SPORT SPOTS
+SPOUT STACK STAGE STAIN STAIR STAKE STALE STALK STALL STAMP STAND STARE STARS START STATE STEAL
+STEAM STEEL STEEP STEER STEMS STEPS STERN STICK STILL STING STINK STOLE STONE STOOD STOOL STOOP
+STOPS STORE STORK STORM STORY STOVE STRAP STRAW STRAY STRIP STUDY SUGAR SUNNY SWAPS SWARD SWARM
+SWEAT SWEEP SWEET SWIFT SWING SWORD TABBY TABLE TAILS TALES TAPER TAPES TASTE TEACH TEAMS TEARS
+TEEMS THING THINK THORN THOSE THREE THROW TIDES TIGER TILES TIMER TIMES TIRED TOAST TODAY TONES
+TOOLS TORCH TOTAL TOUCH TOWEL TOWER TRACE TRACK TRADE TRAIL TRAIN TRAMS TRAPS TREAD TREAT TREES
+TREND TRIAL TRIBE TRICK TRIED TRIPS TROUT TRUCK TRUNK TRUST TRUTH TUBER TULIP TURNS TWINE TWIRL
+TWIST UNDER UNTIL UPPER UPSET VALUE VAPOR VERSE VISIT VOICE WAGON WALLS WARDS WARPS WARTS WASTE
+WATCH WATER WEAVE WHALE WHEAT WHEEL WHERE WHILE WHIRL WHITE WHOLE WORDS WORLD WORTH WOVEN WRITE
+WRONG YARNS YAWNS YEAST YOUNG ZEBRA
 
 ASLEEP BASKET CARPET CASTLE CELLAR CORNER CRADLE DIAPER DINNER DRAWER DREAMS FALLEN FLOORS FLOWER
 GARDEN GENTLE KETTLE KITTEN LADDER LETTER LISTEN LOCKET MANTEL MEADOW MIRROR MITTEN PANTRY PARLOR
@@ -171,7 +171,7 @@ PILLOW PLANET POCKET POUNCE PURRED READER REPAID REWARD RIBBON SALMON SAUCER SEC
 SLEEPS SLEEPY SLOOPS SNOOPS SNOOZE SPIRAL SPOOLS SPOONS STAIRS STREAM STRING TANGLE TEAPOT THREAD
 TUMBLE UPSIDE WINDOW WINTER
 
-BLANKET CUSHION DELIVER DESSERT DOORWAY GRAVITY KITCHEN LANDING LANTERN LIBRARY REVILED SLUMBER
-WHISKER
+BLANKET CUSHION DELIVER DESSERT DOORWAY GRAVITY KITCHEN LANDING LANTERN LIBRARY REVILED REWARDS
+SLUMBER WHISKER
 
 DESSERTS STRESSED
