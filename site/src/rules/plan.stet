@@ -1,5 +1,5 @@
 // The parts of a house that never move.
-import ./grid { Spot }
+import ./grid { Direction, Spot }
 
 pub table Room | title: Str   | initial: u8 {
   parlor       | "Parlor"     | 'p'
@@ -19,4 +19,18 @@ pub fn Plan.tile(self, spot: Spot) -> Tile { @tiles.get(spot) else :wall }
 
 pub fn Plan.room_at(self, spot: Spot) -> Room? {
   if @tile(spot) is :space(room) { room } else { none }
+}
+
+pub fn Plan.spots_of(self, tile: Tile) -> List<Spot> {
+  @tiles.keys().filter(spot => @tile(spot) == tile)
+}
+
+pub fn Plan.indoors(self) -> List<Spot> {
+  @tiles.keys().filter(spot => @tile(spot) is :space(_) | :stair)
+}
+
+// The way that the basket is going when it drops through this door.
+pub fn Plan.outward(self, door: Spot) -> Direction {
+  Direction.all.first_where(way => @room_at(door.toward(way, steps: -1)) is not none)
+    else panic("a front door opens from a room")
 }

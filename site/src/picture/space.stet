@@ -1,0 +1,46 @@
+// Where the squares of a house are on the canvas.
+import math { tau }
+import ../rules/grid { Direction, Spot }
+import ../rules/plan { Plan }
+
+// A place in the house, measured in squares. The middle of a square is at whole numbers.
+pub data Point { x: F64, y: F64 }
+
+pub fn middle(spot: Spot) -> Point { Point { x: F64(spot.x), y: F64(spot.y) } }
+
+pub fn Point.toward(self, direction: Direction, distance: F64) -> Point {
+  Point { x: @x + F64(direction.dx) * distance, y: @y + F64(direction.dy) * distance }
+}
+
+pub fn Point.blend(self, other: Point, share: F64) -> Point {
+  Point { x: @x + (other.x - @x) * share, y: @y + (other.y - @y) * share }
+}
+
+// How far to turn an upright drawing so that its bottom faces this way.
+pub fn angle_of(direction: Direction) -> F64 { F64(Int(direction)) * tau / 4.0 }
+
+// `scale` is a square's width in pixels, and `left` and `top` are the pixel of the point (0, 0).
+pub data Camera { scale: F64, left: F64, top: F64 }
+
+// Centers the house, with room for its walls at the sides and its roofs above and below.
+pub fn Camera.new(plan: Plan, width: F64, height: F64) -> Camera {
+  (low, high) = corners(plan)
+  scale = min(width / (high.x - low.x + 3.1), height / (high.y - low.y + 4.8))
+  center = low.blend(high, 0.5)
+  Camera { scale, left: width / 2.0 - center.x * scale, top: height / 2.0 - center.y * scale }
+}
+
+pub fn Camera.spot_at(self, x: F64, y: F64) -> Spot {
+  Spot { x: nearest((x - @left) / @scale), y: nearest((y - @top) / @scale) }
+}
+
+fn nearest(place: F64) -> Int { place.round().to_int_clamped(-1000, 1000) }
+
+// The top left and bottom right squares of the box around the rooms and stairs.
+pub fn corners(plan: Plan) -> (Point, Point) {
+  spots = plan.indoors()
+  (xs, ys) = (spots.map(spot => spot.x), spots.map(spot => spot.y))
+  low = Spot { x: xs.min() else 0, y: ys.min() else 0 }
+  high = Spot { x: xs.max() else 0, y: ys.max() else 0 }
+  (middle(low), middle(high))
+}
