@@ -24,7 +24,7 @@ body {
     "controls prompt" auto / 22rem minmax(0, 1fr);
   height: 100dvh;
   color: var(--cream);
-  background: linear-gradient(#12122e, #26215a 55%, #553570);
+  background: url(./stars.svg), linear-gradient(#12122e, #26215a 55%, #553570);
 }
 
 .masthead {

@@ -23,3 +23,21 @@ pub fn Player.color(self, x: F64, y: F64) -> TestColor {
   (left, top) = @pixel(x, y)
   @tab.color_at(css("canvas"), left, top)
 }
+
+// Reads a row of squares back from the canvas's pixels: `@` for the basket, and `o` for a block.
+pub fn Player.shown_row(self, y: Int) -> Text {
+  width = levels.all[@level].sketch.find(' ') else panic("a sketch has two halves")
+  List
+    .filled_by(width, x => {
+      color = @color(F64(x) - 0.39, F64(y) + 0.16)
+      is_blanket = color.g > 190 and color.b > 190 and color.r < 180
+      if is_blanket {
+        "@"
+      } else if color.r > 245 and color.g > 230 and color.b > 190 {
+        "o"
+      } else {
+        "."
+      }
+    })
+    .join("")
+}

@@ -2,10 +2,13 @@
 import browser
 import ../rules/house { House }
 import ../rules/plan { Room }
-import ./paint { Pen }
+import ./blocks
+import ./cat
+import ./door
+import ./paint { Pen, placed }
 import ./rooms
 import ./shell
-import ./space { Camera, angle_of }
+import ./space { Camera, angle_of, middle }
 import ./stairs
 
 // `clock` is in seconds, and drives the things that move by themselves.
@@ -26,4 +29,11 @@ pub fn draw(pen: Pen, scene: Scene, width: F64, height: F64) {
 
   rooms.draw_doorways(pen, plan)
   stairs.draw(pen, plan)
+  for spot in plan.spots_of(:front_door) { door.draw(pen, plan, spot, 0.0, scene.clock) }
+  for piece in scene.house.pieces {
+    placed(pen, middle(piece.at), () => match piece.kind {
+      :block(letter) => blocks.draw(pen, letter, :plain)
+      :basket => cat.draw(pen, scene.clock)
+    })
+  }
 }

@@ -36,14 +36,25 @@ fn mortar(plan: Plan) -> Text {
 fn draw_roof(pen: Pen, plan: Plan, down: Direction, clock: F64) {
   (low, high) = corners(plan)
   level = if down == :down { low.y } else { high.y }
-  row = plan.indoors().map(middle).filter(point => point.y == level)
+  var row = plan.indoors().map(middle).filter(point => point.y == level)
+  for door in plan.spots_of(:front_door).map(middle) {
+    if door.toward(down, 1.0).y == level { row = wider_side(row, door) }
+  }
+
   (some(first), some(last)) = (row.first(), row.last()) else return
   reach = (last.x - first.x) / 2.0 + wall_reach + 0.25
   eaves = first.blend(last, 0.5).toward(down, -wall_reach)
   placed(pen, eaves, angle: angle_of(down), () => {
-    placed(pen, Point { x: reach * 0.45, y: -0.7 }, () => draw_chimney(pen, clock))
+    placed(pen, Point { x: (reach - 1.0) * 0.6, y: -0.7 }, () => draw_chimney(pen, clock))
     draw_slates(pen, reach)
   })
+}
+
+// A roof has to keep clear of the front door.
+fn wider_side(row: [Point], door: Point) -> List<Point> {
+  left = row.filter(point => point.x <= door.x - 2.0)
+  right = row.filter(point => point.x >= door.x + 2.0)
+  if left.size > right.size { left } else { right }
 }
 
 fn draw_slates(pen: Pen, reach: F64) {

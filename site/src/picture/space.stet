@@ -24,7 +24,14 @@ pub data Camera { scale: F64, left: F64, top: F64 }
 
 // Centers the house, with room for its walls at the sides and its roofs above and below.
 pub fn Camera.new(plan: Plan, width: F64, height: F64) -> Camera {
-  (low, high) = corners(plan)
+  var (low, high) = corners(plan)
+
+  // A door in a side wall needs more room than the wall does.
+  for door in plan.spots_of(:front_door).map(middle) {
+    low.x = min(low.x, door.x + 0.5)
+    high.x = max(high.x, door.x - 0.5)
+  }
+
   scale = min(width / (high.x - low.x + 3.1), height / (high.y - low.y + 4.8))
   center = low.blend(high, 0.5)
   Camera { scale, left: width / 2.0 - center.x * scale, top: height / 2.0 - center.y * scale }
