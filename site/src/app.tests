@@ -1,4 +1,4 @@
-import test_tabs
+import test_tabs { css, wait }
 import ./helpers { start }
 
 with test_tabs
@@ -17,4 +17,62 @@ test "the blocks, the cat and the door are drawn where the level has them" {
   expect player.shown_row(4) == "......o...o."
   door = player.color(8.0, 8.05)
   expect (door.r, door.g, door.b) == (0xd6, 0x3c, 0x3c)
+}
+
+test "reading CAT swings the parlor alone, and gets the cat out" {
+  player = start()
+  expect player.compass() == "↓ Parlor, ↓ Kitchen, ↑ Library, → Attic"
+  player.hold((2, 7), (4, 7))
+  expect player.prompt() == "CAT will make the Parlor fall to the right."
+  expect player.words_read().is_empty()
+  player.tab.pointer_up()
+  wait(4s)
+  expect player.compass() == "→ Parlor, ↓ Kitchen, ↑ Library, → Attic"
+  expect player.words_read() == ["CAT →"] and player.shown_row(7).find('o') is none
+  expect player.prompt() == "Out in 1 word, and still asleep."
+  player.tab.click("Next house")
+  expect player.tab.texts(css("h2")) == ["Either Way"]
+  expect player.words_read().is_empty() and player.tab.is_disabled("Undo")
+}
+
+test "a line that isn't a word changes nothing, and the page says why" {
+  player = start()
+  player.drag((4, 7), (2, 7))
+  expect player.prompt() == "TAC isn't on the word list. For CAT, start at the other end."
+  player.drag((3, 7), (4, 7))
+  expect player.prompt() == "A word needs at least 3 letters."
+  expect player.shown_row(7) == ".@ooo......." and player.tab.is_disabled("Undo")
+}
+
+test "a wrong turn can be undone, and so can a restart" {
+  var player = start()
+  player.drag((2, 7), (4, 7))
+  player.tab.click("Next house")
+  player.level = 1
+  player.tap(4, 3)
+  player.tap(7, 3)
+  wait(4s)
+  expect player.prompt() == "There are no words left. Undo, and try another way."
+  expect player.shown_row(2) == ".......@."
+  player.tab.click("Restart")
+  expect player.words_read().is_empty() and player.compass() == "↓ Parlor, ↓ Greenhouse"
+  player.tab.click("Undo")
+  expect player.words_read() == ["STAR →"]
+  player.tab.click("Undo")
+  wait(400ms)
+  expect player.shown_row(2) == ".....@..." and player.shown_row(3) == "....oooo."
+}
+
+test "a second finger is ignored, and a touch that's interrupted reads nothing" {
+  player = start()
+  (c, t) = (player.pixel(2.0, 7.0), player.pixel(4.0, 7.0))
+  player.tab.finger_down(css("canvas"), c.0, c.1)
+  player.tab.finger_move(css("canvas"), t.0, t.1)
+  player.tab.finger_down(css("canvas"), 20.0, 20.0, finger: 2)
+  player.tab.finger_up(finger: 2)
+  expect player.prompt() == "CAT will make the Parlor fall to the right."
+  player.tab.cancel_touch()
+  expect player.prompt() == "Drag along a word, or tap its first and last letters."
+  player.drag((2, 7), (4, 7))
+  expect player.words_read() == ["CAT →"]
 }

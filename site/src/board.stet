@@ -1,16 +1,59 @@
-// The canvas.
+// The canvas, and the pointer on it.
 import browser
-import ./levels
+import ./game
 import ./picture/scene { Scene }
+import ./picture/space { Camera }
+import ./rules/grid { Spot }
+
+// The pointer that's choosing a word. Any other is ignored until it lifts.
+var held_by: Int? = none
+
+fn spot_under(event: PointerEvent) -> Spot {
+  Camera(game.house.plan, event.width, event.height).spot_at(event.x, event.y)
+}
+
+fn is_extra(event: PointerEvent) -> Bool { @held_by is some(id) and id != event.id }
+
+fn press(event: PointerEvent) {
+  if event.button != 0 or is_extra(event) { return }
+  @held_by = event.id
+  game.press(spot_under(event))
+}
+
+fn move(event: PointerEvent) {
+  if not is_extra(event) { game.point_at(spot_under(event)) }
+}
+
+fn release(event: PointerEvent) {
+  if @held_by != event.id { return }
+  @held_by = none
+  game.release()
+}
+
+fn cancel() {
+  @held_by = none
+  game.deselect()
+}
+
+// A button that's let go in another window is never reported.
+task cancel_on_blur {
+  loop {
+    await Window.wait_for(["blur"])
+    cancel()
+  }
+}
 
 fn animate(canvas: HTMLCanvasElement) {
   pen = canvas.get_context("2d") else return
-  house = levels.all[0].house()
   loop {
     now = await Window.next_frame()
     match_screen(canvas)
-    scene.draw(pen, Scene { house, clock: now / 1000.0 }, F64(canvas.width), F64(canvas.height))
+    scene.draw(pen, scene_at(now / 1000.0), F64(canvas.width), F64(canvas.height))
   }
+}
+
+fn scene_at(clock: F64) -> Scene {
+  Scene { house: game.house, selected: game.selected, preview: game.preview, clock }
 }
 
 // Gives the canvas a pixel for each of the screen's, so that its lines are sharp.
@@ -22,5 +65,14 @@ fn match_screen(canvas: HTMLCanvasElement) {
 }
 
 pub view Board() {
-  <canvas id="board" role="img" aria-label="The house" on.mount={await animate(element)}></canvas>
+  <canvas
+    id="board"
+    role="img"
+    aria-label="The house"
+    on.mount={await animate(element)}
+    on.pointerdown={press(event)}
+    on.pointermove={move(event)}
+    on.pointerup={release(event)}
+    on.pointercancel={if not is_extra(event) { cancel() }}
+  ></canvas>
 }

@@ -1,4 +1,4 @@
-import test_tabs { BrowserTab, TestColor, css, open_tab, wait }
+import test_tabs { BrowserTab, TestColor, css, open_tab, role, wait }
 import ./levels
 import ./picture/space { Camera }
 
@@ -29,7 +29,7 @@ pub fn Player.shown_row(self, y: Int) -> Text {
   width = levels.all[@level].sketch.find(' ') else panic("a sketch has two halves")
   List
     .filled_by(width, x => {
-      color = @color(F64(x) - 0.39, F64(y) + 0.16)
+      color = @color(F64(x) - 0.36, F64(y) + 0.16)
       is_blanket = color.g > 190 and color.b > 190 and color.r < 180
       if is_blanket {
         "@"
@@ -41,3 +41,32 @@ pub fn Player.shown_row(self, y: Int) -> Text {
     })
     .join("")
 }
+
+pub fn Player.point(self, x: Int, y: Int) {
+  (left, top) = @pixel(F64(x), F64(y))
+  @tab.point_at(css("canvas"), left, top)
+}
+
+pub fn Player.hold(self, from: (Int, Int), to: (Int, Int)) {
+  @point(from.0, from.1)
+  @tab.pointer_down()
+  @point(to.0, to.1)
+}
+
+// Drags from one square to another, and waits for everything to land.
+pub fn Player.drag(self, from: (Int, Int), to: (Int, Int)) {
+  @hold(from, to)
+  @tab.pointer_up()
+  wait(4s)
+}
+
+pub fn Player.tap(self, x: Int, y: Int) {
+  @hold((x, y), (x, y))
+  @tab.pointer_up()
+}
+
+pub fn Player.prompt(self) -> Text { @tab.texts(css(".prompt p")).join("") }
+
+pub fn Player.words_read(self) -> List<Text> { @tab.texts(css(".words-read li:not(.blank)")) }
+
+pub fn Player.compass(self) -> Text { @tab.texts(css(".compass li")).join(", ") }

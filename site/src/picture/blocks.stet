@@ -1,16 +1,21 @@
 // Letter blocks. They stay upright whichever way they fall, so that they're easy to read.
 import browser
+import ../rules/plan { Room }
 import ./paint { Pen }
+import ./rooms
 
-pub table Finish | face: Str | edge: Str {
-  plain          | "#fff3da" | "#cdb184"
+pub table Finish | face: Str {
+  plain          | "#fff3da"
+  selected       | "#d9ccff"
+  golden         | "#ffcf5c"
 }
 
-// Fills the square around the origin.
-pub fn draw(pen: Pen, letter: u8, finish: Finish) {
-  slab(pen, "rgb(30 10 40 / .55)", -0.475, 0.95, 0.95)
-  slab(pen, finish.edge, -0.45, 0.9, 0.9)
-  slab(pen, finish.face, -0.45, 0.9, 0.82)
+// Fills the square around the origin. A block hides the wallpaper, so its rim takes the room's
+// color.
+pub fn draw(pen: Pen, letter: u8, finish: Finish, room: Room) {
+  slab(pen, "rgb(30 10 40 / .7)", 0.485)
+  slab(pen, rooms.color(room), 0.46)
+  slab(pen, finish.face, 0.41)
 
   // Some browsers won't draw a font that's less than a pixel high, however it's scaled afterward.
   pen.save()
@@ -18,13 +23,13 @@ pub fn draw(pen: Pen, letter: u8, finish: Finish) {
   pen.font = "700 60px 'Iowan Old Style', Georgia, 'DejaVu Serif', serif"
   pen.text_align = :center
   pen.fill_style = "#3b2b4a"
-  pen.fill_text("{Char(letter)}", 0, 18)
+  pen.fill_text("{Char(letter)}", 0, 21)
   pen.restore()
 }
 
-fn slab(pen: Pen, color: Str, corner: F64, width: F64, height: F64) {
+fn slab(pen: Pen, color: Str, reach: F64) {
   pen.fill_style = color
   pen.begin_path()
-  pen.round_rect(corner, corner, width, height, 0.14)
+  pen.round_rect(-reach, -reach, 2.0 * reach, 2.0 * reach, reach - 0.33)
   pen.fill()
 }

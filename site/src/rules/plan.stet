@@ -34,3 +34,7 @@ pub fn Plan.outward(self, door: Spot) -> Direction {
   Direction.all.first_where(way => @room_at(door.toward(way, steps: -1)) is not none)
     else panic("a front door opens from a room")
 }
+
+pub fn Plan.rooms(self) -> List<Room> {
+  Room.all.filter(room => @tiles.any((_, tile) => tile == :space(room)))
+}

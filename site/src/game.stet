@@ -1,0 +1,77 @@
+// The state of the game that's being played.
+import extra/undo { History }
+import ./levels
+import ./rules/grid { Line, Spot }
+import ./rules/turn as turns { Refusal, Turn, play, readable_lines }
+import ./selection as selecting { Selection }
+
+pub var level_index = 0
+pub var played: List<Turn> = []
+var history = History<List<Turn>>.new()
+var selection = Selection.idle
+
+// Why the last line was refused, until the player does something else.
+pub var refusal: Refusal? = none
+
+pub live level = levels.all[@level_index]
+live first_house = @level.house()
+pub live house = @played.last()?.fall.house else @first_house
+pub live is_won = @house.is_cat_out()
+pub live is_stuck = not @is_won and readable_lines(@house).is_empty()
+pub live can_undo = @history.can_undo()
+pub live selected = @selection.line(@house)
+
+// What would happen if the selected line were read.
+pub live preview = turn_if_read()
+
+fn turn_if_read() -> Turn? {
+  play(@house, try @selected) catch _ { return none }
+}
+
+pub fn press(spot: Spot) {
+  if @is_won { return }
+  @refusal = none
+  @selection.press(@house, spot)
+}
+
+pub fn point_at(spot: Spot) { @selection.move(spot) }
+
+pub fn release() {
+  if @selection.release(@house) is some(line) { read_line(line) }
+}
+
+pub fn deselect() { @selection = :idle }
+
+fn read_line(line: Line) {
+  turn = play(@house, line) catch reason {
+    @refusal = reason
+    return
+  }
+
+  tidy()
+  @history.change(edit @played, it => it.push(turn))
+}
+
+pub fn take_back() {
+  tidy()
+  @history.undo(edit @played)
+}
+
+// Starting over can be undone too.
+pub fn start_over() {
+  tidy()
+  @history.change(edit @played, it => it.clear())
+}
+
+pub fn open_level(index: Int) {
+  tidy()
+  @level_index = index
+  @played = []
+  @history.clear()
+}
+
+// Forgets all that was only about the house as it stood.
+fn tidy() {
+  @selection = :idle
+  @refusal = none
+}

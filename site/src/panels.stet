@@ -1,0 +1,79 @@
+// The words and buttons around the canvas.
+import icons { Icon }
+import ./game
+import ./levels
+import ./picture/rooms
+import ./rules/turn { letters_on }
+import ./wording
+
+pub view Story() {
+  <section class="story">
+    <p class="eyebrow">"House {game.level_index + 1} of {levels.all.size}"</p>
+    <h2>{game.level.title}</h2>
+    <p class="note">{game.level.note}</p>
+    <Compass/>
+    <WordsRead/>
+  </section>
+}
+
+view Compass() {
+  <ul class="compass" aria-label="Which way each room falls">
+    for room in game.house.plan.rooms() {
+      down = game.house.gravity(room)
+      <li>
+        <b style.background-color={rooms.color(room)} role="img" aria-label={down.name}>
+          {down.arrow}
+        </b>
+        " {room.title}"
+      </li>
+    }
+  </ul>
+}
+
+view WordsRead() {
+  <p class="eyebrow par">"It can be done in {game.level.par.with_noun("word", "words")}"</p>
+  <ol class="words-read" aria-label="Words read">
+    for i, past in game.played key i {
+      <li style.border-color={rooms.color(past.room)}>"{past.word} {past.line.direction.arrow}"</li>
+    }
+    for _slot in game.played.size..game.level.par { <li class="blank" aria-hidden="true"></li> }
+  </ol>
+}
+
+pub view Controls() {
+  <div class="controls">
+    <button disabled={not game.can_undo} on.click={game.take_back()}>
+      <Icon name={icons.undo_2}/>"Undo"
+    </button>
+    <button disabled={game.played.is_empty()} on.click={game.start_over()}>
+      <Icon name={icons.rotate_ccw}/>"Restart"
+    </button>
+  </div>
+}
+
+pub view Prompt() {
+  <div class="prompt">
+    <p role="status" class.is-refusal={game.refusal is not none}>{message()}</p>
+    if game.is_won and game.level_index + 1 < levels.all.size {
+      <button class="onward" autofocus on.click={game.open_level(game.level_index + 1)}>
+        "Next house"<Icon name={icons.arrow_right}/>
+      </button>
+    }
+  </div>
+}
+
+fn message() -> Text {
+  if game.preview is some(next) { return wording.promise(next) }
+  if game.selected is some(line) and letters_on(game.house, line) is some(letters) {
+    return "{letters.utf8_lossy()}…"
+  }
+
+  if game.refusal is some(reason) { return wording.refusal(reason) }
+  if game.is_won {
+    return "Out in {game.played.size.with_noun("word", "words")}, and still asleep."
+  }
+
+  if game.is_stuck { return "There are no words left. Undo, and try another way." }
+  last = game.played.last() else return "Drag along a word, or tap its first and last letters."
+  wording.outcome(last)
+}
