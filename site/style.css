@@ -27,6 +27,14 @@ body {
   background: url(./stars.svg), linear-gradient(#12122e, #26215a 55%, #553570);
 }
 
+.game > * > p {
+  margin: 0;
+}
+
+h2 {
+  font-family: var(--font-heading);
+}
+
 .masthead {
   grid-area: masthead;
   padding: 2rem 0 0 2rem;

@@ -1,5 +1,5 @@
 import test_tabs { css, wait }
-import ./helpers { start }
+import ./helpers { looking_at, start }
 
 with test_tabs
 
@@ -48,7 +48,7 @@ test "a wrong turn can be undone, and so can a restart" {
   var player = start()
   player.drag((2, 7), (4, 7))
   player.tab.click("Next house")
-  player.level = 1
+  player = looking_at(player.tab, 1)
   player.tap(4, 3)
   player.tap(7, 3)
   wait(4s)
@@ -75,4 +75,35 @@ test "a second finger is ignored, and a touch that's interrupted reads nothing" 
   expect player.prompt() == "Drag along a word, or tap its first and last letters."
   player.drag((2, 7), (4, 7))
   expect player.words_read() == ["CAT →"]
+}
+
+test "the basket is seen to fall before the level is won, and Undo works in midair" {
+  player = start()
+  player.hold((2, 7), (4, 7))
+  player.tab.pointer_up()
+  wait(400ms)
+  expect player.shown_row(7).starts_with(".@")
+  wait(800ms)
+  expect player.shown_row(7) == "............" and player.prompt() == "CAT →"
+  expect not player.tab.is_visible("Next house")
+  player.tab.click("Undo")
+  wait(4s)
+  expect player.shown_row(7) == ".@ooo......." and not player.tab.is_visible("Next house")
+}
+
+test "a press skips to the end of a fall" {
+  player = start()
+  player.hold((2, 7), (4, 7))
+  player.tab.pointer_up()
+  player.tap(5, 5)
+  expect player.tab.is_visible("Next house")
+}
+
+test "with reduced motion, a turn takes no time" {
+  player = start()
+  player.tab.set_reduced_motion(true)
+  player.hold((2, 7), (4, 7))
+  player.tab.pointer_up()
+  wait(400ms)
+  expect player.tab.is_visible("Next house")
 }

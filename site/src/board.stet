@@ -45,15 +45,30 @@ task cancel_on_blur {
 
 fn animate(canvas: HTMLCanvasElement) {
   pen = canvas.get_context("2d") else return
+  var last_frame = await Window.next_frame()
   loop {
     now = await Window.next_frame()
+    is_still = Window.matches_media("(prefers-reduced-motion: reduce)")
+    game.advance(if is_still { F64.infinity() } else { (now - last_frame) / 1000.0 })
+    last_frame = now
     match_screen(canvas)
-    scene.draw(pen, scene_at(now / 1000.0), F64(canvas.width), F64(canvas.height))
+    scene.draw(
+      pen,
+      scene_at(if is_still { 0.0 } else { now / 1000.0 }),
+      F64(canvas.width),
+      F64(canvas.height),
+    )
   }
 }
 
 fn scene_at(clock: F64) -> Scene {
-  Scene { house: game.house, selected: game.selected, preview: game.preview, clock }
+  Scene {
+    house: game.house,
+    replay: game.last_replay(),
+    selected: game.selected,
+    preview: game.preview,
+    clock,
+  }
 }
 
 // Gives the canvas a pixel for each of the screen's, so that its lines are sharp.

@@ -1,6 +1,7 @@
 // The state of the game that's being played.
 import extra/undo { History }
 import ./levels
+import ./picture/replay { Replay, duration }
 import ./rules/grid { Line, Spot }
 import ./rules/turn as turns { Refusal, Turn, play, readable_lines }
 import ./selection as selecting { Selection }
@@ -13,11 +14,16 @@ var selection = Selection.idle
 // Why the last line was refused, until the player does something else.
 pub var refusal: Refusal? = none
 
+// The time since the last word was read. It stops at `long_ago`, when all of its effects are over.
+var seconds = long_ago
+const long_ago = 60.0
+
 pub live level = levels.all[@level_index]
 live first_house = @level.house()
 pub live house = @played.last()?.fall.house else @first_house
 pub live is_won = @house.is_cat_out()
 pub live is_stuck = not @is_won and readable_lines(@house).is_empty()
+pub live is_falling = @played.last() is some(last) and @seconds < duration(last)
 pub live can_undo = @history.can_undo()
 pub live selected = @selection.line(@house)
 
@@ -28,7 +34,16 @@ fn turn_if_read() -> Turn? {
   play(@house, try @selected) catch _ { return none }
 }
 
+pub fn last_replay() -> Replay? {
+  before = @played.get(@played.size - 2)?.fall.house else @first_house
+  Replay { before, turn: try @played.last(), seconds: @seconds }
+}
+
+pub fn advance(elapsed: F64) { @seconds = min(@seconds + elapsed, long_ago) }
+
 pub fn press(spot: Spot) {
+  // A player who's ahead of the animation doesn't have to wait for it.
+  if @played.last() is some(last) { @seconds = max(@seconds, duration(last)) }
   if @is_won { return }
   @refusal = none
   @selection.press(@house, spot)
@@ -50,6 +65,7 @@ fn read_line(line: Line) {
 
   tidy()
   @history.change(edit @played, it => it.push(turn))
+  @seconds = 0.0
 }
 
 pub fn take_back() {
@@ -74,4 +90,5 @@ pub fn open_level(index: Int) {
 fn tidy() {
   @selection = :idle
   @refusal = none
+  @seconds = long_ago
 }

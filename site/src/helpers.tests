@@ -1,22 +1,22 @@
-import test_tabs { BrowserTab, TestColor, css, open_tab, role, wait }
+import test_tabs { BrowserTab, TestColor, css, open_tab, wait }
 import ./levels
 import ./picture/space { Camera }
 
-// A tab, and the index of the level that it's showing.
-pub data Player { tab: BrowserTab, level: Int }
+// A tab, the index of the level that it's showing, and where that level's squares are.
+pub data Player { tab: BrowserTab, level: Int, camera: Camera }
 
-pub fn start() -> Player {
-  tab = open_tab("/")
-  tab.set_frame_rate(5)
-  wait(400ms)
-  Player { tab, level: 0 }
+pub fn start() -> Player { looking_at(open_tab("/"), 0) }
+
+pub fn looking_at(tab: BrowserTab, level: Int) -> Player {
+  tab.set_frame_rate(3)
+  wait(700ms)
+  box = tab.bounding_box(css("canvas"))
+  Player { tab, level, camera: Camera(levels.all[level].house().plan, box.width, box.height) }
 }
 
 // The pixel of the canvas for a place in the house.
 pub fn Player.pixel(self, x: F64, y: F64) -> (F64, F64) {
-  box = @tab.bounding_box(css("canvas"))
-  camera = Camera(levels.all[@level].house().plan, box.width, box.height)
-  (camera.left + x * camera.scale, camera.top + y * camera.scale)
+  (@camera.left + x * @camera.scale, @camera.top + y * @camera.scale)
 }
 
 pub fn Player.color(self, x: F64, y: F64) -> TestColor {
@@ -27,20 +27,19 @@ pub fn Player.color(self, x: F64, y: F64) -> TestColor {
 // Reads a row of squares back from the canvas's pixels: `@` for the basket, and `o` for a block.
 pub fn Player.shown_row(self, y: Int) -> Text {
   width = levels.all[@level].sketch.find(' ') else panic("a sketch has two halves")
-  List
-    .filled_by(width, x => {
-      color = @color(F64(x) - 0.36, F64(y) + 0.16)
-      is_blanket = color.g > 190 and color.b > 190 and color.r < 180
-      if is_blanket {
-        "@"
-      } else if color.r > 245 and color.g > 230 and color.b > 190 {
-        "o"
-      } else {
-        "."
-      }
-    })
-    .join("")
+  List.filled_by(width, x => @shown_at(F64(x), F64(y))).join("")
 }
+
+fn Player.shown_at(self, x: F64, y: F64) -> Text {
+  if @color(x, y + 0.35) == cream { return "o" }
+
+  // The basket turns with gravity, so the cat's back may be in any corner.
+  corners = [(0.15, -0.08), (0.08, 0.15), (-0.15, 0.08), (-0.08, -0.15)]
+  if corners.any(((dx, dy)) => @color(x + dx, y + dy) == ginger) { "@" } else { "." }
+}
+
+pub const cream = TestColor { r: 0xff, g: 0xf3, b: 0xda, a: 255 }
+const ginger = TestColor { r: 0xf7, g: 0xa3, b: 0x4f, a: 255 }
 
 pub fn Player.point(self, x: Int, y: Int) {
   (left, top) = @pixel(F64(x), F64(y))

@@ -54,7 +54,7 @@ pub view Controls() {
 pub view Prompt() {
   <div class="prompt">
     <p role="status" class.is-refusal={game.refusal is not none}>{message()}</p>
-    if game.is_won and game.level_index + 1 < levels.all.size {
+    if game.is_won and not game.is_falling and game.level_index + 1 < levels.all.size {
       <button class="onward" autofocus on.click={game.open_level(game.level_index + 1)}>
         "Next house"<Icon name={icons.arrow_right}/>
       </button>
@@ -69,11 +69,12 @@ fn message() -> Text {
   }
 
   if game.refusal is some(reason) { return wording.refusal(reason) }
+  last = game.played.last() else return "Drag along a word, or tap its first and last letters."
+  if game.is_falling { return "{last.word} {last.line.direction.arrow}" }
   if game.is_won {
     return "Out in {game.played.size.with_noun("word", "words")}, and still asleep."
   }
 
   if game.is_stuck { return "There are no words left. Undo, and try another way." }
-  last = game.played.last() else return "Drag along a word, or tap its first and last letters."
   wording.outcome(last)
 }

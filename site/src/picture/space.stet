@@ -8,6 +8,11 @@ pub data Point { x: F64, y: F64 }
 
 pub fn middle(spot: Spot) -> Point { Point { x: F64(spot.x), y: F64(spot.y) } }
 
+pub fn Point.spot(self) -> Spot { Spot { x: nearest(@x), y: nearest(@y) } }
+
+// A pointer can be dragged any distance off the house, and all of those squares are alike.
+fn nearest(place: F64) -> Int { place.round().to_int_clamped(-1000, 1000) }
+
 pub fn Point.toward(self, direction: Direction, distance: F64) -> Point {
   Point { x: @x + F64(direction.dx) * distance, y: @y + F64(direction.dy) * distance }
 }
@@ -38,10 +43,8 @@ pub fn Camera.new(plan: Plan, width: F64, height: F64) -> Camera {
 }
 
 pub fn Camera.spot_at(self, x: F64, y: F64) -> Spot {
-  Spot { x: nearest((x - @left) / @scale), y: nearest((y - @top) / @scale) }
+  Point { x: (x - @left) / @scale, y: (y - @top) / @scale }.spot()
 }
-
-fn nearest(place: F64) -> Int { place.round().to_int_clamped(-1000, 1000) }
 
 // The top left and bottom right squares of the box around the rooms and stairs.
 pub fn corners(plan: Plan) -> (Point, Point) {

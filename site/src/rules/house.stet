@@ -43,6 +43,10 @@ pub fn House.has_space(self, kind: Kind, spot: Spot) -> Bool {
   fits(@plan, kind, spot) and @pieces.all(piece => piece.at != spot)
 }
 
+pub fn House.basket_index(self) -> Int {
+  @pieces.find_where(piece => piece.kind == :basket) else panic("every level has a cat")
+}
+
 pub fn House.is_cat_out(self) -> Bool {
   @pieces.any(piece => piece.kind == :basket and @plan.tile(piece.at) == :front_door)
 }
