@@ -1,4 +1,4 @@
-import test_tabs { css, wait }
+import test_tabs { TestColor, css, wait }
 import ./helpers { looking_at, start }
 
 with test_tabs
@@ -106,4 +106,17 @@ test "with reduced motion, a turn takes no time" {
   player.tab.pointer_up()
   wait(400ms)
   expect player.tab.is_visible("Next house")
+}
+
+test "a held word turns gold and shows where the basket would stop, and other letters don't" {
+  player = start()
+  (gold, marker) =
+    (TestColor { r: 255, g: 207, b: 92, a: 255 }, TestColor { r: 255, g: 233, b: 168, a: 255 })
+  player.hold((2, 7), (4, 7))
+  wait(400ms)
+  expect player.color(3.0, 7.35) == gold and player.color(8.0, 8.0) == marker
+  player.point(3, 7)
+  wait(400ms)
+  expect player.color(3.0, 7.35) != gold and player.color(8.0, 8.0) != marker
+  expect player.prompt() == "CA…"
 }

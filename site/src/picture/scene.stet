@@ -4,6 +4,7 @@ import ../rules/grid { Line }
 import ../rules/house { House }
 import ../rules/turn { Turn }
 import ./door
+import ./marks
 import ./paint { Pen }
 import ./pieces
 import ./replay { Replay }
@@ -37,8 +38,11 @@ pub fn draw(pen: Pen, shown: Scene, width: F64, height: F64) {
 
   rooms.draw_doorways(pen, plan)
   stairs.draw(pen, plan)
+  if shown.preview is some(next) { marks.draw_spotlight(pen, next) }
   draw_door(pen, shown)
   pieces.draw(pen, shown)
+  if shown.preview is some(next) { marks.draw_route(pen, next, shown.clock) }
+  if shown.selected is some(line) { marks.draw_reading(pen, line) }
 }
 
 fn begin_frame(pen: Pen, camera: Camera) {
