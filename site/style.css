@@ -27,7 +27,8 @@ body {
   background: url(./stars.svg), linear-gradient(#12122e, #26215a 55%, #553570);
 }
 
-.game > * > p {
+.story p,
+.prompt p {
   margin: 0;
 }
 
@@ -177,4 +178,22 @@ canvas {
   background: var(--gold);
   color: #3b2b4a;
   font-weight: 700;
+}
+
+dialog.modal {
+  width: min(50rem, 100vw - 1.5rem);
+  max-width: none;
+  border: 1px solid rgb(255 255 255 / 0.16);
+  background: #211d4a;
+  color: var(--cream);
+}
+
+dialog.modal > header {
+  display: flex;
+  align-items: center;
+  justify-content: space-between;
+}
+
+dialog.modal h2 {
+  font-size: 1.7rem;
 }

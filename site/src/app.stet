@@ -1,5 +1,10 @@
 import ./board { Board }
+import ./game
 import ./panels { Controls, Prompt, Story }
+import ./modal { Modal }
+import ./street { Street }
+
+var is_choosing = false
 
 view Page() {
   <main class="game dark">
@@ -8,7 +13,17 @@ view Page() {
     </header>
     <Story/>
     <div class="stage"><Board/></div>
-    <Prompt/>
-    <Controls/>
+    <Prompt on.houses={@is_choosing = true}/>
+    <Controls on.houses={@is_choosing = true}/>
+    if @is_choosing {
+      <Modal title="Houses" on.close={@is_choosing = false}>
+        <Street
+          on.choose={
+            game.open_level(value)
+            @is_choosing = false
+          }
+        />
+      </Modal>
+    }
   </main>
 }

@@ -2,11 +2,12 @@
 import extra/undo { History }
 import ./levels
 import ./picture/replay { Replay, duration }
+import ./progress
 import ./rules/grid { Line, Spot }
 import ./rules/turn as turns { Refusal, Turn, play, readable_lines }
 import ./selection as selecting { Selection }
 
-pub var level_index = 0
+pub var level_index = progress.last_opened()
 pub var played: List<Turn> = []
 var history = History<List<Turn>>.new()
 var selection = Selection.idle
@@ -66,6 +67,7 @@ fn read_line(line: Line) {
   tidy()
   @history.change(edit @played, it => it.push(turn))
   @seconds = 0.0
+  if @is_won { progress.record_win(@level, @played.size) }
 }
 
 pub fn take_back() {
@@ -84,6 +86,7 @@ pub fn open_level(index: Int) {
   @level_index = index
   @played = []
   @history.clear()
+  progress.record_visit(@level)
 }
 
 // Forgets all that was only about the house as it stood.

@@ -40,7 +40,7 @@ view WordsRead() {
   </ol>
 }
 
-pub view Controls() {
+pub view Controls(on.houses) {
   <div class="controls">
     <button disabled={not game.can_undo} on.click={game.take_back()}>
       <Icon name={icons.undo_2}/>"Undo"
@@ -48,16 +48,21 @@ pub view Controls() {
     <button disabled={game.played.is_empty()} on.click={game.start_over()}>
       <Icon name={icons.rotate_ccw}/>"Restart"
     </button>
+    <button on.click={on.houses()}><Icon name={icons.house}/>"Houses"</button>
   </div>
 }
 
-pub view Prompt() {
+pub view Prompt(on.houses) {
   <div class="prompt">
     <p role="status" class.is-refusal={game.refusal is not none}>{message()}</p>
-    if game.is_won and not game.is_falling and game.level_index + 1 < levels.all.size {
-      <button class="onward" autofocus on.click={game.open_level(game.level_index + 1)}>
-        "Next house"<Icon name={icons.arrow_right}/>
-      </button>
+    if game.is_won and not game.is_falling {
+      if game.level_index + 1 < levels.all.size {
+        <button class="onward" autofocus on.click={game.open_level(game.level_index + 1)}>
+          "Next house"<Icon name={icons.arrow_right}/>
+        </button>
+      } else {
+        <button class="onward" autofocus on.click={on.houses()}>"See all houses"</button>
+      }
     }
   </div>
 }

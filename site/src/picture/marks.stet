@@ -2,14 +2,14 @@
 import browser
 import ../rules/grid { Line }
 import ../rules/turn { Turn }
-import ./paint { Pen, disc, fill, placed, square, stroke }
+import ./paint { Pen, disc, fill, placed, squares, stroke }
 import ./space { angle_of, middle }
 
 // Shades every room but the one that the word would swing.
 pub fn draw_spotlight(pen: Pen, next: Turn) {
   plan = next.fall.house.plan
   others = plan.indoors().filter(spot => plan.room_at(spot) != next.room)
-  fill(pen, "rgb(24 20 60 / .4)", others.map(spot => square(middle(spot), 0.5)).join(""))
+  fill(pen, "rgb(24 20 60 / .4)", squares(others))
 }
 
 // Puts an arrowhead between the letters, so that it's plain which way the line is being read.

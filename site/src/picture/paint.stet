@@ -1,7 +1,8 @@
 // Short names for the canvas calls that every drawing uses. Lengths are in squares of the house.
 import browser
 import math { tau }
-import ./space { Point }
+import ../rules/grid { Spot }
+import ./space { Point, middle }
 
 pub type Pen = CanvasRenderingContext2D
 
@@ -46,4 +47,8 @@ pub fn glow(pen: Pen, radius: F64, strength: F64) {
 // The outline of a square that reaches `reach` from its center on every side.
 pub fn square(center: Point, reach: F64) -> Text {
   "M{center.x - reach} {center.y - reach}h{2.0 * reach}v{2.0 * reach}h{-2.0 * reach}z"
+}
+
+pub fn squares(spots: [Spot], reach: F64 = 0.5) -> Text {
+  spots.map(spot => square(middle(spot), reach)).join("")
 }

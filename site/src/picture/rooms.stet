@@ -2,7 +2,7 @@
 import browser
 import ../rules/grid { Direction, Spot }
 import ../rules/plan { Plan, Room }
-import ./paint { Pen, disc, fill, glow, placed, square, stroke }
+import ./paint { Pen, disc, fill, glow, placed, squares, stroke }
 import ./space { Point, angle_of, middle }
 
 pub table color(room: Room) -> Literal {
@@ -27,7 +27,7 @@ table ornament(room: Room) -> Str {
 pub fn draw(pen: Pen, plan: Plan, room: Room, angle: F64, clock: F64) {
   spots = plan.spots_of(:space(room))
   heart = spots.max_by(spot => elbow_room(plan, spot)) else return
-  outline = spots.map(spot => square(middle(spot), 0.5)).join("")
+  outline = squares(spots)
   fill(pen, color(room), outline)
   pen.save()
   pen.clip(Path2D(outline))

@@ -2,17 +2,17 @@
 import browser
 import ../rules/grid { Direction }
 import ../rules/plan { Plan }
-import ./paint { Pen, disc, fill, placed, square, stroke }
+import ./paint { Pen, disc, fill, placed, squares, stroke }
 import ./space { Point, angle_of, corners, middle }
 
-// This is measured from the middle of a square, so the walls of two rooms meet in the one between.
+// This is measured from the middle of a squares, so the walls of two rooms meet in the one between.
 const wall_reach = 1.0
 
 pub fn draw(pen: Pen, plan: Plan, clock: F64) {
   for down in [Direction.down, Direction.up] { draw_roof(pen, plan, down, clock) }
   spots = plan.indoors()
-  fill(pen, "#8b7499", spots.map(spot => square(middle(spot), wall_reach + 0.04)).join(""))
-  walls = spots.map(spot => square(middle(spot), wall_reach)).join("")
+  fill(pen, "#8b7499", squares(spots, reach: wall_reach + 0.04))
+  walls = squares(spots, reach: wall_reach)
   fill(pen, "#3b2b4a", walls)
   pen.save()
   pen.clip(Path2D(walls))

@@ -2,13 +2,13 @@
 import browser
 import ../rules/grid { Direction, Spot }
 import ../rules/plan { Plan }
-import ./paint { Pen, disc, fill, placed, square, stroke }
+import ./paint { Pen, disc, fill, placed, squares, stroke }
 import ./space { angle_of, middle }
 
 pub fn draw(pen: Pen, plan: Plan) {
   steps = plan.spots_of(:stair)
   for spot in steps { draw_banisters(pen, plan, spot) }
-  fill(pen, "#5d382d", steps.map(spot => square(middle(spot), 0.5)).join(""))
+  fill(pen, "#5d382d", squares(steps))
   for spot in steps { draw_carving(pen, plan, spot) }
   for spot in steps {
     for down in Direction.all.filter(way => is_tread(plan, spot, way)) {
@@ -20,7 +20,7 @@ pub fn draw(pen: Pen, plan: Plan) {
   }
 }
 
-// Whether someone could stand on this square, if `down` were down.
+// Whether someone could stand on this squares, if `down` were down.
 fn is_tread(plan: Plan, spot: Spot, down: Direction) -> Bool {
   plan.tile(spot) == :stair and plan.room_at(spot.toward(down, steps: -1)) is not none
 }

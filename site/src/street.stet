@@ -1,0 +1,47 @@
+// The list of houses to choose from.
+import ./game
+import ./levels { Level }
+import ./picture/paint { squares }
+import ./picture/rooms
+import ./picture/space { corners }
+import ./progress
+
+pub view Street(on.choose: Int) {
+  <p>
+    "You've solved {progress.solved_count} of {levels.all.size}. A star marks the fewest words possible."
+  </p>
+  <div class="street">
+    for index, level in levels.all key index {
+      <button
+        class="plain"
+        class.is-solved={progress.best(level) is not none}
+        aria-current={index == game.level_index}
+        on.click={on.choose(index)}
+      >
+        <Thumbnail level={level}/>
+        <strong>"{index + 1}. {level.title}"</strong>
+        <small>{standing(level, progress.best(level))}</small>
+      </button>
+    }
+  </div>
+}
+
+fn standing(level: Level, best: Int?) -> Text {
+  words = best else return level.par.with_noun("word", "words")
+  star = if words <= level.par { "★ " } else { "" }
+  "{star}Out in {words}"
+}
+
+view Thumbnail(level: Level) {
+  live plan = level.house().plan
+  live far = corners(@plan).1
+
+  <svg viewBox="-0.5 -0.5 {@far.x + 2.0} {@far.y + 2.0}" aria-hidden="true">
+    <path fill="#3b2b4a" d={squares(@plan.indoors(), reach: 1.0)}/>
+    <path fill="#7d4d38" d={squares(@plan.spots_of(:stair))}/>
+    <path fill="#ffd479" d={squares(@plan.spots_of(:front_door))}/>
+    for room in @plan.rooms() {
+      <path fill={rooms.color(room)} d={squares(@plan.spots_of(:space(room)))}/>
+    }
+  </svg>
+}

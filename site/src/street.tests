@@ -1,0 +1,32 @@
+import test_tabs { css, open_blank_tab, open_tab }
+import ./helpers { looking_at, start }
+
+with test_tabs
+
+test "a win and the house that's open are remembered after a reload" {
+  player = start()
+  player.drag((2, 7), (4, 7))
+  player.tab.click("Houses")
+  player.tab.click(css(".street button", showing: "7. Round and Round"))
+  player.tab.reload()
+  expect player.tab.texts(css(".story h2")) == ["Round and Round"]
+  expect player.tab.count(css(".words-read .blank")) == 3
+  player.tab.click("Houses")
+  expect player.tab.texts(css(".street small"))[..3] == ["★ Out in 1", "1 word", "2 words"]
+  expect player.tab.has_text(css("dialog"), "You've solved 1 of 14.")
+}
+
+test "a win in one tab keeps what another tab has saved, and a better score replaces a worse" {
+  player = start()
+  player.tab.store(:local, "progress", `{"fewest_words":{"Catnap":2,"Either Way":3}}`)
+  player.drag((2, 7), (4, 7))
+  player.tab.click("Houses")
+  expect player.tab.texts(css(".street small"))[..2] == ["★ Out in 1", "Out in 3"]
+}
+
+test "progress that makes no sense is ignored" {
+  tab = open_blank_tab()
+  tab.store(:local, "progress", each("meow", `{"last_opened":"The Doghouse"}`))
+  tab.visit("/")
+  expect tab.texts(css(".story h2")) == ["Catnap"]
+}
