@@ -114,9 +114,15 @@ test "a held word turns gold and shows where the basket would stop, and other le
     (TestColor { r: 255, g: 207, b: 92, a: 255 }, TestColor { r: 255, g: 233, b: 168, a: 255 })
   player.hold((2, 7), (4, 7))
   wait(400ms)
-  expect player.color(3.0, 7.35) == gold and player.color(8.0, 8.0) == marker
+  expect player.color(2.8, 7.35) == gold and player.color(8.0, 8.0) == marker
   player.point(3, 7)
   wait(400ms)
-  expect player.color(3.0, 7.35) != gold and player.color(8.0, 8.0) != marker
+  expect player.color(2.8, 7.35) != gold and player.color(8.0, 8.0) != marker
   expect player.prompt() == "CA…"
+}
+
+test "a block has an arrow on the side that it would fall toward" {
+  player = start()
+  attic = TestColor { r: 0x8a, g: 0x69, b: 0xc2, a: 255 }
+  expect player.color(6.34, 1.0) == attic and player.color(5.66, 1.0) != attic
 }

@@ -31,7 +31,7 @@ pub fn Player.shown_row(self, y: Int) -> Text {
 }
 
 fn Player.shown_at(self, x: F64, y: F64) -> Text {
-  if @color(x, y + 0.35) == cream { return "o" }
+  if @color(x - 0.2, y + 0.35) == cream { return "o" }
 
   // The basket turns with gravity, so the cat's back may be in any corner.
   corners = [(0.15, -0.08), (0.08, 0.15), (-0.15, 0.08), (-0.08, -0.15)]

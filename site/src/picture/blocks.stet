@@ -1,8 +1,9 @@
 // Letter blocks. They stay upright whichever way they fall, so that they're easy to read.
 import browser
 import ../rules/plan { Room }
-import ./paint { Pen }
+import ./paint { Pen, fill, placed }
 import ./rooms
+import ./space { Point }
 
 pub table Finish | face: Str {
   plain          | "#fff3da"
@@ -11,11 +12,14 @@ pub table Finish | face: Str {
 }
 
 // Fills the square around the origin. A block hides the wallpaper, so its rim takes the room's
-// color.
-pub fn draw(pen: Pen, letter: u8, finish: Finish, room: Room) {
+// color, and a small arrow shows the room's gravity.
+pub fn draw(pen: Pen, letter: u8, finish: Finish, room: Room, gravity_angle: F64) {
   slab(pen, "rgb(30 10 40 / .7)", 0.485)
   slab(pen, rooms.color(room), 0.46)
   slab(pen, finish.face, 0.41)
+  placed(pen, Point { x: 0.0, y: 0.0 }, angle: gravity_angle, () => {
+    fill(pen, rooms.color(room), "M-.11 .3h.22L0 .42z")
+  })
 
   // Some browsers won't draw a font that's less than a pixel high, however it's scaled afterward.
   pen.save()

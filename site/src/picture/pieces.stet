@@ -26,7 +26,13 @@ fn draw_block(pen: Pen, shown: Scene, index: Int, letter: u8) {
   // The block rocks as it moves, and is level whenever it's squarely on a square.
   rocking = 0.09 * ((place.x + place.y) * tau / 2.0).sin()
   placed(pen, place, angle: rocking, () => {
-    blocks.draw(pen, letter, finish_of(shown, shown.house.pieces[index]), room)
+    blocks.draw(
+      pen,
+      letter,
+      finish_of(shown, shown.house.pieces[index]),
+      room,
+      shown.room_angle(room),
+    )
     if is_caught(shown, index) { draw_caught_badge(pen) }
   })
 }
@@ -43,7 +49,7 @@ fn draw_basket(pen: Pen, shown: Scene, index: Int) {
     return escape.draw(pen, shown.house.plan, spot, last.seconds_at_rest(), shown.clock)
   }
 
-  resting = shown.house.plan.room_at(spot).map(room => angle_of(shown.house.gravity(room)))
+  resting = shown.house.plan.room_at(spot).map(room => shown.room_angle(room))
   angle = shown.replay?.piece_angle(index) else resting else 0.0
   placed(pen, shown.place(index), angle: angle, () => cat.draw(pen, shown.clock))
   if is_caught(shown, index) { placed(pen, middle(spot), () => draw_caught_badge(pen)) }
@@ -67,7 +73,12 @@ fn draw_vanishing(pen: Pen, last: Replay) {
     place = middle(line.spot(i))
     if age < 1.0 {
       size = (1.0 - age) * (1.0 + 2.0 * age)
-      placed(pen, place, size: size, () => blocks.draw(pen, letter, :golden, last.turn.room))
+      placed(
+        pen,
+        place,
+        size: size,
+        () => blocks.draw(pen, letter, :golden, last.turn.room, angle_of(line.direction)),
+      )
     }
 
     if 0.4 < age < 2.4 {

@@ -2,6 +2,7 @@
 import browser
 import ../rules/grid { Line }
 import ../rules/house { House }
+import ../rules/plan { Room }
 import ../rules/turn { Turn }
 import ./door
 import ./marks
@@ -27,13 +28,16 @@ pub fn Scene.place(self, index: Int) -> Point {
   @replay?.place(index) else middle(@house.pieces[index].at)
 }
 
+pub fn Scene.room_angle(self, room: Room) -> F64 {
+  @replay?.room_angle(room) else angle_of(@house.gravity(room))
+}
+
 pub fn draw(pen: Pen, shown: Scene, width: F64, height: F64) {
   plan = shown.house.plan
   begin_frame(pen, Camera(plan, width, height))
   shell.draw(pen, plan, shown.clock)
   for room in plan.rooms() {
-    angle = shown.replay?.room_angle(room) else angle_of(shown.house.gravity(room))
-    rooms.draw(pen, plan, room, angle, shown.clock)
+    rooms.draw(pen, plan, room, shown.room_angle(room), shown.clock)
   }
 
   rooms.draw_doorways(pen, plan)
