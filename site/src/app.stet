@@ -1,5 +1,6 @@
 import ./board { Board }
 import ./game
+import ./keys
 import ./panels { Controls, Prompt, Story }
 import ./modal { Modal }
 import ./street { Street }
@@ -7,7 +8,7 @@ import ./street { Street }
 var is_choosing = false
 
 view Page() {
-  <main class="game dark">
+  <main class="game dark" on.keydown={keys.handle(event)}>
     <header class="masthead">
       <h1><em>"Down"</em>" Is Where You Read"</h1>
     </header>

@@ -4,6 +4,7 @@ import ./game
 import ./picture/scene { Scene }
 import ./picture/space { Camera }
 import ./rules/grid { Spot }
+import ./wording
 
 // The pointer that's choosing a word. Any other is ignored until it lifts.
 var held_by: Int? = none
@@ -17,6 +18,7 @@ fn is_extra(event: PointerEvent) -> Bool { @held_by is some(id) and id != event.
 fn press(event: PointerEvent) {
   if event.button != 0 or is_extra(event) { return }
   @held_by = event.id
+  game.hide_cursor()
   game.press(spot_under(event))
 }
 
@@ -67,6 +69,7 @@ fn scene_at(clock: F64) -> Scene {
     replay: game.last_replay(),
     selected: game.selected,
     preview: game.preview,
+    cursor: game.cursor,
     clock,
   }
 }
@@ -82,12 +85,18 @@ fn match_screen(canvas: HTMLCanvasElement) {
 pub view Board() {
   <canvas
     id="board"
-    role="img"
+    role="application"
+    tabindex="0"
     aria-label="The house"
     on.mount={await animate(element)}
     on.pointerdown={press(event)}
     on.pointermove={move(event)}
     on.pointerup={release(event)}
     on.pointercancel={if not is_extra(event) { cancel() }}
+    on.keydown.space.prevent={if not event.repeat { game.tap_cursor() }}
+    on.keydown.enter.prevent={if not event.repeat { game.tap_cursor() }}
   ></canvas>
+  <p id="cursor" class="sr-only" aria-live="polite">
+    if game.cursor is some(spot) { {wording.square(game.house, spot)} }
+  </p>
 }

@@ -2,8 +2,9 @@
 import extra/undo { History }
 import ./levels
 import ./picture/replay { Replay, duration }
+import ./picture/space { corners, middle }
 import ./progress
-import ./rules/grid { Line, Spot }
+import ./rules/grid { Direction, Line, Spot }
 import ./rules/turn as turns { Refusal, Turn, play, readable_lines }
 import ./selection as selecting { Selection }
 
@@ -11,6 +12,9 @@ pub var level_index = progress.last_opened()
 pub var played: List<Turn> = []
 var history = History<List<Turn>>.new()
 var selection = Selection.idle
+
+// The square that the keyboard is on. There's none until an arrow key is pressed.
+pub var cursor: Spot? = none
 
 // Why the last line was refused, until the player does something else.
 pub var refusal: Refusal? = none
@@ -56,6 +60,21 @@ pub fn release() {
   if @selection.release(@house) is some(line) { read_line(line) }
 }
 
+pub fn move_cursor(direction: Direction) {
+  to = @cursor?.toward(direction) else @house.pieces[@house.basket_index()].at
+  (low, high) = corners(@house.plan)
+  if not (low.x <= middle(to).x <= high.x and low.y <= middle(to).y <= high.y) { return }
+  @cursor = to
+  point_at(to)
+}
+
+pub fn tap_cursor() {
+  press(@cursor else return)
+  release()
+}
+
+pub fn hide_cursor() { @cursor = none }
+
 pub fn deselect() { @selection = :idle }
 
 fn read_line(line: Line) {
@@ -85,6 +104,7 @@ pub fn open_level(index: Int) {
   tidy()
   @level_index = index
   @played = []
+  @cursor = none
   @history.clear()
   progress.record_visit(@level)
 }

@@ -69,3 +69,7 @@ pub fn Player.prompt(self) -> Text { @tab.texts(css(".prompt p")).join("") }
 pub fn Player.words_read(self) -> List<Text> { @tab.texts(css(".words-read li:not(.blank)")) }
 
 pub fn Player.compass(self) -> Text { @tab.texts(css(".compass li")).join(", ") }
+
+pub fn Player.press(self, keys: Str) {
+  for key in keys.words() { @tab.press(key) }
+}

@@ -1,5 +1,6 @@
 // Sentences about the game.
-import ./rules/grid { Direction }
+import ./rules/grid { Direction, Spot }
+import ./rules/house { House }
 import ./rules/turn { Refusal, Turn }
 import ./rules/words
 
@@ -40,4 +41,23 @@ pub fn outcome(last: Turn) -> Text {
   }
 
   "After {last.word}, the {last.room.title} falls {way(last.line.direction)}.{circling}"
+}
+
+// This is for a screen reader, which can't see into the canvas.
+pub fn square(here: House, spot: Spot) -> Text {
+  thing = match here.kind_at(spot) {
+    some(:basket) => "The cat"
+    some(:block(letter)) => "{Char(letter)}"
+    none => "Nothing"
+  }
+
+  contents = match here.plan.tile(spot) {
+    :space(room) => "{thing}, in the {room.title}"
+    :stair => "A stair"
+    :wall => "A wall"
+    :front_door => "The front door"
+  }
+
+  is_by_door = Direction.all.any(side => here.plan.tile(spot.toward(side)) == :front_door)
+  "{contents}{if is_by_door { ", by the front door" } else { "" }}, column {spot.x}, row {spot.y}"
 }

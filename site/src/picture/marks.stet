@@ -1,6 +1,6 @@
 // Marks that are drawn over the house while the player chooses a word.
 import browser
-import ../rules/grid { Line }
+import ../rules/grid { Line, Spot }
 import ../rules/turn { Turn }
 import ./paint { Pen, disc, fill, placed, squares, stroke }
 import ./space { angle_of, middle }
@@ -42,4 +42,9 @@ pub fn draw_route(pen: Pen, next: Turn, clock: F64) {
     fill(pen, "#ffe9a8", head)
     stroke(pen, "#4a2518", 0.025, "M-.14 .02q.04 .05 .09 0M.05 .02q.05 .05 .09 0")
   })
+}
+
+pub fn draw_cursor(pen: Pen, spot: Spot) {
+  stroke(pen, "#15142f", 0.14, squares([spot]))
+  stroke(pen, "#ffffff", 0.07, squares([spot]))
 }

@@ -1,6 +1,6 @@
 // Draws one frame, from back to front.
 import browser
-import ../rules/grid { Line }
+import ../rules/grid { Line, Spot }
 import ../rules/house { House }
 import ../rules/plan { Room }
 import ../rules/turn { Turn }
@@ -20,6 +20,7 @@ pub data Scene {
   replay: Replay?,
   selected: Line?,
   preview: Turn?,
+  cursor: Spot?,
   // This is in seconds, and drives the things that move by themselves.
   clock: F64,
 }
@@ -47,6 +48,7 @@ pub fn draw(pen: Pen, shown: Scene, width: F64, height: F64) {
   pieces.draw(pen, shown)
   if shown.preview is some(next) { marks.draw_route(pen, next, shown.clock) }
   if shown.selected is some(line) { marks.draw_reading(pen, line) }
+  if shown.cursor is some(spot) and not shown.house.is_cat_out() { marks.draw_cursor(pen, spot) }
 }
 
 fn begin_frame(pen: Pen, camera: Camera) {

@@ -1,0 +1,34 @@
+// Playing from the keyboard.
+import widgets/shortcuts { Command, Listener }
+import ./game
+import ./rules/grid { Direction }
+import ./wording
+
+pub type Action = move(Direction) | deselect | take_back | start_over
+
+pub const commands: List<Command<Action>> = Direction.all.map(move_command) + [
+  Command { id: Action.deselect, label: "Let go of a word", keys: "escape" },
+  Command { id: Action.take_back, label: "Undo", keys: "z" },
+  Command { id: Action.start_over, label: "Restart", keys: "r" },
+]
+
+fn move_command(direction: Direction) -> Command<Action> {
+  Command { id: :move(direction), label: "Move {wording.way(direction)}", keys: "{direction.name}" }
+}
+
+var listener = Listener()
+
+pub fn handle(event: KeyEvent) {
+  action = @listener.press(event, commands) else return
+  match action {
+    :move(direction) => {
+      game.move_cursor(direction)
+
+      // Otherwise Space would press whichever button was used last.
+      Window.focus("board")
+    }
+    :deselect => game.deselect()
+    :take_back => game.take_back()
+    :start_over => game.start_over()
+  }
+}

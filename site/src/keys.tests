@@ -1,0 +1,43 @@
+import test_tabs { css, wait }
+import ./helpers { start }
+
+with test_tabs
+
+test "a house can be played from the keyboard alone" {
+  player = start()
+  player.press("right")
+  expect player.tab.texts(css("#cursor")) == ["The cat, in the Parlor, column 1, row 7"]
+  player.press("right space right right")
+  expect player.tab.texts(css("#cursor")) == ["T, in the Parlor, column 4, row 7"]
+  expect player.prompt() == "CAT will make the Parlor fall to the right."
+  player.press("enter")
+  wait(4s)
+  player.press("enter")
+  expect player.tab.texts(css("h2")) == ["Either Way"]
+}
+
+test "the cursor stops at the edge of the house" {
+  player = start()
+  player.press("left left left down down right")
+  expect player.tab.texts(css("#cursor")) == ["C, in the Parlor, column 2, row 7"]
+}
+
+test "Escape, Z and R each drop a word that's being dragged" {
+  player = start()
+  for key in ["escape", "z", "r"] {
+    player.hold((2, 7), (4, 7))
+    player.press(key)
+    player.tab.pointer_up()
+    expect player.words_read().is_empty()
+  }
+}
+
+test "R restarts and Z undoes, but not from behind a dialog" {
+  player = start()
+  player.press("right right space right right space r")
+  expect player.words_read().is_empty()
+  player.press("z")
+  player.tab.click("Houses")
+  player.press("z escape")
+  expect player.words_read() == ["CAT →"]
+}
