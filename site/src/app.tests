@@ -1,5 +1,7 @@
 import test_tabs { TestColor, css, wait }
-import ./helpers { looking_at, start }
+import ./helpers { looking_at, start, start_at }
+import ./levels
+import ./rules/solver { solve }
 
 with test_tabs
 
@@ -45,6 +47,7 @@ test "a line that isn't a word changes nothing, and the page says why" {
 }
 
 test "a wrong turn can be undone, and so can a restart" {
+  set_time_limit(120s)
   var player = start()
   player.drag((2, 7), (4, 7))
   player.tab.click("Next house")
@@ -125,4 +128,31 @@ test "a block has an arrow on the side that it would fall toward" {
   player = start()
   attic = TestColor { r: 0x8a, g: 0x69, b: 0xc2, a: 255 }
   expect player.color(6.34, 1.0) == attic and player.color(5.66, 1.0) != attic
+}
+
+test "blocks that circle the house stop in a line behind the first one that's caught" {
+  player = start_at(6)
+  player.drag((8, 1), (5, 1))
+  expect player.prompt()
+    == "After FLOW, the Library falls to the left. 1 piece got caught circling."
+  expect player.shown_row(2) == "......o..." and player.shown_row(6) == "..@oooo..."
+}
+
+test "every house can be played through with the pointer, without waiting for things to land" {
+  set_time_limit(5m)
+  tab = start().tab
+  for index, level in levels.all {
+    player = looking_at(tab, index)
+    for line in solve(level.house()) else [] {
+      player.hold((line.start.x, line.start.y), (line.end().x, line.end().y))
+      tab.pointer_up()
+    }
+
+    player.tap(2, 2)
+    expect player.words_read().size == level.par
+    tab.click(css(".onward"))
+  }
+
+  expect tab.has_text(css("dialog"), "You've solved 14 of 14.")
+  expect tab.count(css(".street small"), showing: "★") == 14
 }

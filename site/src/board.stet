@@ -69,6 +69,7 @@ fn scene_at(clock: F64) -> Scene {
     replay: game.last_replay(),
     selected: game.selected,
     preview: game.preview,
+    hinted: game.hint?.revealed(),
     cursor: game.cursor,
     clock,
   }

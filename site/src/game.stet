@@ -1,5 +1,6 @@
 // The state of the game that's being played.
 import extra/undo { History }
+import ./hints { Hint }
 import ./levels
 import ./picture/replay { Replay, duration }
 import ./picture/space { corners, middle }
@@ -18,6 +19,8 @@ pub var cursor: Spot? = none
 
 // Why the last line was refused, until the player does something else.
 pub var refusal: Refusal? = none
+
+pub var hint: Hint? = none
 
 // The time since the last word was read. It stops at `long_ago`, when all of its effects are over.
 var seconds = long_ago
@@ -89,6 +92,13 @@ fn read_line(line: Line) {
   if @is_won { progress.record_win(@level, @played.size) }
 }
 
+pub fn ask_for_hint() {
+  if @is_won { return }
+  given = copy @hint
+  tidy()
+  @hint = hints.next([@first_house] + @played.map(turn => turn.fall.house), given)
+}
+
 pub fn take_back() {
   tidy()
   @history.undo(edit @played)
@@ -113,5 +123,6 @@ pub fn open_level(index: Int) {
 fn tidy() {
   @selection = :idle
   @refusal = none
+  @hint = none
   @seconds = long_ago
 }

@@ -1,4 +1,4 @@
-import test_tabs { BrowserTab, TestColor, css, open_tab, wait }
+import test_tabs { BrowserTab, TestColor, css, open_blank_tab, open_tab, wait }
 import ./levels
 import ./picture/space { Camera }
 
@@ -6,6 +6,13 @@ import ./picture/space { Camera }
 pub data Player { tab: BrowserTab, level: Int, camera: Camera }
 
 pub fn start() -> Player { looking_at(open_tab("/"), 0) }
+
+pub fn start_at(level: Int) -> Player {
+  tab = open_blank_tab()
+  tab.store(:local, "progress", "\{\"last_opened\":\"{levels.all[level].title}\"}")
+  tab.visit("/")
+  looking_at(tab, level)
+}
 
 pub fn looking_at(tab: BrowserTab, level: Int) -> Player {
   tab.set_frame_rate(3)
@@ -24,7 +31,8 @@ pub fn Player.color(self, x: F64, y: F64) -> TestColor {
   @tab.color_at(css("canvas"), left, top)
 }
 
-// Reads a row of squares back from the canvas's pixels: `@` for the basket, and `o` for a block.
+// Reads a row of squares back from the canvas's pixels: `@` for the basket, and `o` for a plain
+// block.
 pub fn Player.shown_row(self, y: Int) -> Text {
   width = levels.all[@level].sketch.find(' ') else panic("a sketch has two halves")
   List.filled_by(width, x => @shown_at(F64(x), F64(y))).join("")

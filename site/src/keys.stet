@@ -4,12 +4,13 @@ import ./game
 import ./rules/grid { Direction }
 import ./wording
 
-pub type Action = move(Direction) | deselect | take_back | start_over
+pub type Action = move(Direction) | deselect | take_back | start_over | hint
 
 pub const commands: List<Command<Action>> = Direction.all.map(move_command) + [
   Command { id: Action.deselect, label: "Let go of a word", keys: "escape" },
   Command { id: Action.take_back, label: "Undo", keys: "z" },
   Command { id: Action.start_over, label: "Restart", keys: "r" },
+  Command { id: Action.hint, label: "Hint", keys: "h" },
 ]
 
 fn move_command(direction: Direction) -> Command<Action> {
@@ -30,5 +31,6 @@ pub fn handle(event: KeyEvent) {
     :deselect => game.deselect()
     :take_back => game.take_back()
     :start_over => game.start_over()
+    :hint => game.ask_for_hint()
   }
 }

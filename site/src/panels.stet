@@ -3,7 +3,6 @@ import icons { Icon }
 import ./game
 import ./levels
 import ./picture/rooms
-import ./rules/turn { letters_on }
 import ./wording
 
 pub view Story() {
@@ -48,6 +47,9 @@ pub view Controls(on.houses) {
     <button disabled={game.played.is_empty()} on.click={game.start_over()}>
       <Icon name={icons.rotate_ccw}/>"Restart"
     </button>
+    <button disabled={game.is_won} on.click={game.ask_for_hint()}>
+      <Icon name={icons.lightbulb}/>"Hint"
+    </button>
     <button on.click={on.houses()}><Icon name={icons.house}/>"Houses"</button>
   </div>
 }
@@ -69,11 +71,9 @@ pub view Prompt(on.houses) {
 
 fn message() -> Text {
   if game.preview is some(next) { return wording.promise(next) }
-  if game.selected is some(line) and letters_on(game.house, line) is some(letters) {
-    return "{letters.utf8_lossy()}…"
-  }
-
+  if game.selected is some(line) { return "{wording.spelled(game.house, line)}…" }
   if game.refusal is some(reason) { return wording.refusal(reason) }
+  if game.hint is some(given) { return wording.hint(game.house, given) }
   last = game.played.last() else return "Drag along a word, or tap its first and last letters."
   if game.is_falling { return "{last.word} {last.line.direction.arrow}" }
   if game.is_won {

@@ -1,7 +1,8 @@
 // Sentences about the game.
-import ./rules/grid { Direction, Spot }
+import ./hints { Hint }
+import ./rules/grid { Direction, Line, Spot }
 import ./rules/house { House }
-import ./rules/turn { Refusal, Turn }
+import ./rules/turn { Refusal, Turn, letters_on }
 import ./rules/words
 
 pub table way(direction: Direction) -> Str {
@@ -41,6 +42,19 @@ pub fn outcome(last: Turn) -> Text {
   }
 
   "After {last.word}, the {last.room.title} falls {way(last.line.direction)}.{circling}"
+}
+
+pub fn hint(here: House, given: Hint) -> Text {
+  match given {
+    :first_letter(line) =>
+      "Start at the green {spelled(here, line).first_bytes(1)}. Ask again for the whole word."
+    :whole_word(line) => "Read {spelled(here, line)}, going {way(line.direction)}."
+    :go_back(count) => "There's no way out from here. Undo {count.with_noun("word", "words")}."
+  }
+}
+
+pub fn spelled(here: House, line: Line) -> Text {
+  letters_on(here, line)?.utf8_lossy() else panic("only blocks are selected or hinted at")
 }
 
 // This is for a screen reader, which can't see into the canvas.

@@ -8,6 +8,7 @@ import ./space { Point }
 pub table Finish | face: Str {
   plain          | "#fff3da"
   selected       | "#d9ccff"
+  hinted         | "#9ff0b4"
   golden         | "#ffcf5c"
 }
 

@@ -38,8 +38,11 @@ fn draw_block(pen: Pen, shown: Scene, index: Int, letter: u8) {
 }
 
 fn finish_of(shown: Scene, piece: Piece) -> Finish {
-  is_selected = shown.selected is some(line) and line.covers(piece.at)
-  if not is_selected { :plain } else if shown.preview is none { :selected } else { :golden }
+  if shown.selected is some(line) and line.covers(piece.at) {
+    return if shown.preview is none { :selected } else { :golden }
+  }
+
+  if shown.hinted is some(line) and line.covers(piece.at) { :hinted } else { :plain }
 }
 
 // Unlike a block, the basket turns to sit on whatever is now the floor.

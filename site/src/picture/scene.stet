@@ -20,6 +20,7 @@ pub data Scene {
   replay: Replay?,
   selected: Line?,
   preview: Turn?,
+  hinted: Line?,
   cursor: Spot?,
   // This is in seconds, and drives the things that move by themselves.
   clock: F64,

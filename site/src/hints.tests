@@ -1,0 +1,33 @@
+import test_tabs { wait }
+import ./helpers { start_at }
+import ./rules/sketch { build }
+
+test "it counts back to the latest house that still had a way out" {
+  (hopeful, hopeless) = (build("@CAT! pppp!", []), build("@XYZ! pppp!", []))
+  expect next([hopeful, hopeful, hopeless, hopeless], none) == :go_back(2)
+}
+
+test "a hint gives the first letter, and then the word" with test_tabs {
+  player = start_at(1)
+  player.tab.click("Hint")
+  wait(400ms)
+  expect player.prompt() == "Start at the green R. Ask again for the whole word."
+  expect player.shown_row(3) == "....ooo.."
+  player.press("h")
+  wait(400ms)
+  expect player.prompt() == "Read RATS, going to the left."
+  expect player.shown_row(3) == "........."
+}
+
+test "a hint says how far to go back, and is dropped when the house changes" with test_tabs {
+  player = start_at(1)
+  player.tab.click("Hint")
+  player.drag((4, 3), (7, 3))
+  player.tab.click("Hint")
+  expect player.prompt() == "There's no way out from here. Undo 1 word."
+  player.tab.click("Undo")
+  expect player.prompt() == "Drag along a word, or tap its first and last letters."
+  player.drag((7, 3), (4, 3))
+  player.press("h")
+  expect player.tab.is_disabled("Hint") and player.prompt() == "Out in 1 word, and still asleep."
+}
