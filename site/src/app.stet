@@ -1,11 +1,15 @@
 import ./board { Board }
 import ./game
+import ./help { Help }
 import ./keys
 import ./panels { Controls, Prompt, Story }
 import ./modal { Modal }
 import ./street { Street }
 
-var is_choosing = false
+type Topic = houses | rules
+
+// The dialog that's open, if any.
+var topic: Topic? = none
 
 view Page() {
   <main class="game dark" on.keydown={keys.handle(event)}>
@@ -14,17 +18,21 @@ view Page() {
     </header>
     <Story/>
     <div class="stage"><Board/></div>
-    <Prompt on.houses={@is_choosing = true}/>
-    <Controls on.houses={@is_choosing = true}/>
-    if @is_choosing {
-      <Modal title="Houses" on.close={@is_choosing = false}>
-        <Street
-          on.choose={
-            game.open_level(value)
-            @is_choosing = false
-          }
-        />
+    <Prompt on.houses={@topic = :houses}/>
+    <Controls on.houses={@topic = :houses} on.rules={@topic = :rules}/>
+    if @topic == :houses {
+      <Modal title="Houses" on.close={@topic = none}>
+        <Street on.choose={choose_level(value)}/>
       </Modal>
     }
+    if @topic == :rules {
+      <Modal title="How to play" on.close={@topic = none}><Help/></Modal>
+    }
   </main>
+}
+
+fn choose_level(index: Int) {
+  // Picking the house that's already open is a way to close the list, and shouldn't lose any work.
+  if index != game.level_index or game.is_won { game.open_level(index) }
+  @topic = none
 }

@@ -39,7 +39,7 @@ view WordsRead() {
   </ol>
 }
 
-pub view Controls(on.houses) {
+pub view Controls(on.houses, on.rules) {
   <div class="controls">
     <button disabled={not game.can_undo} on.click={game.take_back()}>
       <Icon name={icons.undo_2}/>"Undo"
@@ -51,6 +51,7 @@ pub view Controls(on.houses) {
       <Icon name={icons.lightbulb}/>"Hint"
     </button>
     <button on.click={on.houses()}><Icon name={icons.house}/>"Houses"</button>
+    <button on.click={on.rules()}><Icon name={icons.book_open}/>"Rules"</button>
   </div>
 }
 

@@ -1,5 +1,5 @@
 import test_tabs { css, open_blank_tab, open_tab }
-import ./helpers { looking_at, start }
+import ./helpers { start, start_at }
 
 with test_tabs
 
@@ -29,4 +29,12 @@ test "progress that makes no sense is ignored" {
   tab.store(:local, "progress", each("meow", `{"last_opened":"The Doghouse"}`))
   tab.visit("/")
   expect tab.texts(css(".story h2")) == ["Catnap"]
+}
+
+test "picking the house that's half played keeps its words" {
+  player = start_at(2)
+  player.drag((3, 2), (7, 2))
+  player.tab.click("Houses")
+  player.tab.click(css(".street button", showing: "The Door in the Ceiling"))
+  expect player.words_read() == ["LEMON →"]
 }
