@@ -2,12 +2,13 @@
 import extra/undo { History }
 import ./hints { Hint }
 import ./levels
-import ./picture/replay { Replay, duration }
+import ./picture/replay { Replay, duration, landings }
 import ./picture/space { corners, middle }
 import ./progress
 import ./rules/grid { Direction, Line, Spot }
 import ./rules/turn as turns { Refusal, Turn, play, readable_lines }
 import ./selection as selecting { Selection }
+import ./sound
 
 pub var level_index = progress.last_opened()
 pub var played: List<Turn> = []
@@ -47,17 +48,30 @@ pub fn last_replay() -> Replay? {
   Replay { before, turn: try @played.last(), seconds: @seconds }
 }
 
-pub fn advance(elapsed: F64) { @seconds = min(@seconds + elapsed, long_ago) }
+pub fn advance(elapsed: F64) {
+  later = min(@seconds + elapsed, long_ago)
+  if @is_falling and @played.last() is some(last) {
+    if landings(last, later) > landings(last, @seconds) { sound.landing() }
+    if @is_won and later >= duration(last) { sound.lullaby() }
+  }
+
+  @seconds = later
+}
 
 pub fn press(spot: Spot) {
   // A player who's ahead of the animation doesn't have to wait for it.
-  if @played.last() is some(last) { @seconds = max(@seconds, duration(last)) }
+  if @is_falling and @played.last() is some(last) { advance(duration(last)) }
   if @is_won { return }
   @refusal = none
   @selection.press(@house, spot)
+  if @selected is some(line) { sound.letter(line.length) }
 }
 
-pub fn point_at(spot: Spot) { @selection.move(spot) }
+pub fn point_at(spot: Spot) {
+  before = @selected?.length
+  @selection.move(spot)
+  if @selected is some(line) and before != line.length { sound.letter(line.length) }
+}
 
 pub fn release() {
   if @selection.release(@house) is some(line) { read_line(line) }
@@ -89,6 +103,7 @@ fn read_line(line: Line) {
   tidy()
   @history.change(edit @played, it => it.push(turn))
   @seconds = 0.0
+  sound.word(turn)
   if @is_won { progress.record_win(@level, @played.size) }
 }
 

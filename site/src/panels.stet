@@ -3,6 +3,7 @@ import icons { Icon }
 import ./game
 import ./levels
 import ./picture/rooms
+import ./sound
 import ./wording
 
 pub view Story() {
@@ -52,6 +53,9 @@ pub view Controls(on.houses, on.rules) {
     </button>
     <button on.click={on.houses()}><Icon name={icons.house}/>"Houses"</button>
     <button on.click={on.rules()}><Icon name={icons.book_open}/>"Rules"</button>
+    <button aria-pressed={sound.is_on} on.click={sound.toggle()}>
+      <Icon name={if sound.is_on { icons.volume_2 } else { icons.volume_x }}/>"Sound"
+    </button>
   </div>
 }
 

@@ -20,10 +20,24 @@ pub fn duration(turn: Turn) -> F64 {
   vanishing + run_up + F64(turn.fall.frames.size - 1) / beats_a_second
 }
 
+// How many times something has come to a stop in the turn's first `seconds`.
+pub fn landings(turn: Turn, seconds: F64) -> Int {
+  frames = turn.fall.frames
+  last = frames.size - 1
+  var count = 0
+  for beat in 1..=beats_after(seconds).floor().to_int_clamped(0, last) {
+    for i, spot in frames[beat] {
+      if spot != frames[beat - 1][i] and spot == frames[min(beat + 1, last)][i] { count += 1 }
+    }
+  }
+
+  count
+}
+
 // This is negative while things are still falling.
 pub fn Replay.seconds_at_rest(self) -> F64 { @seconds - duration(@turn) }
 
-pub fn beats_after(seconds: F64) -> F64 {
+fn beats_after(seconds: F64) -> F64 {
   falling = max(seconds - vanishing, 0.0)
   beats_a_second
     * if falling < run_up { falling * falling / (2.0 * run_up) } else { falling - run_up / 2.0 }

@@ -24,3 +24,8 @@ test "only the word's room swings, and it goes the shorter way" {
   expect after(9.0).room_angle(:parlor).is_near(-tau / 4.0, 0.001)
   expect after(each(0.2, 9.0)).room_angle(:kitchen) == 0.0
 }
+
+test "turning a corner isn't a landing, and stopping is" {
+  played = after(0.0).turn
+  expect landings(played, 1.2) == 0 and landings(played, 1.3) == 1
+}
