@@ -21,7 +21,7 @@ body {
     "masthead stage" auto
     "story    stage" 1fr
     "controls stage" auto
-    "controls prompt" auto / 22rem minmax(0, 1fr);
+    "controls prompt" auto / min(22rem, 38%) minmax(0, 1fr);
   height: 100dvh;
   color: var(--cream);
   background: url(./stars.svg), linear-gradient(#12122e, #26215a 55%, #553570);
@@ -62,6 +62,11 @@ canvas {
   touch-action: none;
   user-select: none;
   -webkit-tap-highlight-color: transparent;
+}
+
+/* Its focus shows as the cursor that it draws. */
+canvas:focus-visible {
+  outline: none;
 }
 
 .story {
@@ -196,4 +201,102 @@ dialog.modal > header {
 
 dialog.modal h2 {
   font-size: 1.7rem;
+}
+
+/* On a phone or an upright tablet, the house goes between the words and the buttons. */
+@media (max-aspect-ratio: 1 / 1), (max-width: 35rem) {
+  .game {
+    grid-template:
+      "masthead" auto
+      "story" auto
+      "stage" minmax(19rem, 1fr)
+      "prompt" auto
+      "controls" auto / minmax(0, 1fr);
+    height: auto;
+    min-height: 100dvh;
+  }
+
+  .controls {
+    grid-template-columns: repeat(6, 1fr);
+  }
+}
+
+/* Wherever space is short, everything but the house gives way. */
+@media (max-aspect-ratio: 1 / 1), (max-width: 35rem), (max-height: 36rem) {
+  .masthead {
+    padding: 0.75rem 1rem 0;
+  }
+
+  h1 {
+    font-size: 1.4rem;
+  }
+
+  .story {
+    padding: 0.6rem 1rem 0;
+  }
+
+  .story h2 {
+    margin: 0;
+    font-size: 1.2rem;
+  }
+
+  .note {
+    font-size: 0.875rem;
+    line-height: 1.35;
+  }
+
+  .compass {
+    gap: 0.25rem 0.5rem;
+    margin: 0.5rem 0 0;
+    font-size: 0.7rem;
+  }
+
+  .compass b {
+    width: 1.15rem;
+    height: 1.15rem;
+    margin: 0;
+  }
+
+  .par {
+    display: none;
+  }
+
+  /* A second row would push the house down in the middle of a game. */
+  .words-read {
+    flex-wrap: nowrap;
+    gap: 0.25rem;
+    overflow-x: auto;
+    scrollbar-width: none;
+  }
+
+  .words-read li {
+    flex: none;
+    min-width: 3rem;
+    height: 1.5rem;
+    padding: 0 0.25rem;
+    font-size: 0.7rem;
+    line-height: 1.25rem;
+  }
+
+  .prompt {
+    height: 3.5rem;
+    padding-bottom: 0;
+  }
+
+  .prompt p {
+    font-size: 1.05rem;
+  }
+
+  .controls {
+    gap: 0.3rem;
+    padding: 0 0.5rem 0.5rem;
+  }
+
+  .controls button {
+    flex-direction: column;
+    gap: 0.1rem;
+    height: 3rem;
+    padding: 0;
+    font-size: 0.7rem;
+  }
 }

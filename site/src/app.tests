@@ -156,3 +156,21 @@ test "every house can be played through with the pointer, without waiting for th
   expect tab.has_text(css("dialog"), "You've solved 14 of 14.")
   expect tab.count(css(".street small"), showing: "★") == 14
 }
+
+test "the largest house fits a phone either way up, and can be played there" {
+  tab = start_at(13).tab
+  (width, height) = each((360, 640), (740, 360))
+  tab.resize(width, height, pixel_ratio: 2.0)
+  player = looking_at(tab, 13)
+  before = tab.bounding_box(css("canvas"))
+  player.drag((6, 4), (10, 4))
+  expect player.words_read() == ["STEEP →"] and tab.bounding_box(css("canvas")) == before
+  expect not tab.overflows_horizontally(css("html"))
+  buttons = tab.bounding_box(css(".controls"))
+  expect buttons.y + buttons.height <= F64(height)
+}
+
+test "random clicks and keys never break the page" {
+  set_time_limit(5m)
+  start_at(6).tab.run_random_steps(40)
+}

@@ -94,6 +94,7 @@ pub view Board() {
     on.pointermove={move(event)}
     on.pointerup={release(event)}
     on.pointercancel={if not is_extra(event) { cancel() }}
+    on.keyup={if event.key == "Tab" { game.show_cursor() }}
     on.keydown.space.prevent={if not event.repeat { game.tap_cursor() }}
     on.keydown.enter.prevent={if not event.repeat { game.tap_cursor() }}
   ></canvas>

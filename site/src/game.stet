@@ -15,7 +15,7 @@ pub var played: List<Turn> = []
 var history = History<List<Turn>>.new()
 var selection = Selection.idle
 
-// The square that the keyboard is on. There's none until an arrow key is pressed.
+// The square that the keyboard is on. There's none until the keyboard is used.
 pub var cursor: Spot? = none
 
 // Why the last line was refused, until the player does something else.
@@ -78,7 +78,7 @@ pub fn release() {
 }
 
 pub fn move_cursor(direction: Direction) {
-  to = @cursor?.toward(direction) else @house.pieces[@house.basket_index()].at
+  to = @cursor?.toward(direction) else return show_cursor()
   (low, high) = corners(@house.plan)
   if not (low.x <= middle(to).x <= high.x and low.y <= middle(to).y <= high.y) { return }
   @cursor = to
@@ -86,8 +86,13 @@ pub fn move_cursor(direction: Direction) {
 }
 
 pub fn tap_cursor() {
-  press(@cursor else return)
+  press(@cursor else return show_cursor())
   release()
+}
+
+// It starts where the cat did, since the cat may have left the house by now.
+pub fn show_cursor() {
+  @cursor = @cursor else @first_house.pieces[@first_house.basket_index()].at
 }
 
 pub fn hide_cursor() { @cursor = none }

@@ -41,3 +41,9 @@ test "R restarts and Z undoes, but not from behind a dialog" {
   player.press("z escape")
   expect player.words_read() == ["CAT →"]
 }
+
+test "tabbing to the house shows the cursor" {
+  player = start()
+  player.press("tab")
+  expect player.tab.texts(css("#cursor")) == ["The cat, in the Parlor, column 1, row 7"]
+}
