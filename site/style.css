@@ -24,7 +24,7 @@ body {
     "controls prompt" auto / min(22rem, 38%) minmax(0, 1fr);
   height: 100dvh;
   color: var(--cream);
-  background: url(./stars.svg), linear-gradient(#12122e, #26215a 55%, #553570);
+  background: linear-gradient(#12122e, #26215a 55%, #553570);
 }
 
 .story p,
@@ -53,6 +53,7 @@ h1 em {
 .stage {
   grid-area: stage;
   position: relative;
+  background: url(./stars.svg);
 }
 
 canvas {

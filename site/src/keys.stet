@@ -7,7 +7,7 @@ import ./wording
 pub type Action = move(Direction) | deselect | take_back | start_over | hint
 
 pub const commands: List<Command<Action>> = Direction.all.map(move_command) + [
-  Command { id: Action.deselect, label: "Let go of a word", keys: "escape" },
+  Command { id: Action.deselect, label: "Cancel a word", keys: "escape" },
   Command { id: Action.take_back, label: "Undo", keys: "z" },
   Command { id: Action.start_over, label: "Restart", keys: "r" },
   Command { id: Action.hint, label: "Hint", keys: "h" },

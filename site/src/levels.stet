@@ -193,7 +193,7 @@ pub const all: List<Level> = [
   },
   Level {
     title: "Five Opinions",
-    note: "Words that are there from the start will tempt you. Some of them are spare parts.",
+    note: "Five rooms, and only one good way to begin.",
     par: 5,
     gravity: [
       (:parlor, :right), (:kitchen, :right), (:library, :left), (:attic, :down), (:greenhouse, :up),
@@ -213,7 +213,7 @@ pub const all: List<Level> = [
   },
   Level {
     title: "The Winter Garden",
-    note: "Every room here opens onto another. Mind the draft.",
+    note: "The front door opens only for the cat, so the blocks that are piled on it will have to go.",
     par: 5,
     gravity: [
       (:parlor, :right), (:kitchen, :down), (:library, :right), (:attic, :up), (:greenhouse, :left),

@@ -1,6 +1,6 @@
 import ./rules/falling { settle }
 import ./rules/solver { solve }
-import ./rules/turn { Turn, play }
+import ./rules/turn { Turn, play, readable_lines }
 
 fn best_turns(level: Level) -> List<Turn> {
   var house = level.house(), turns = List<Turn>()
@@ -31,4 +31,9 @@ test "the houses that teach a rule make use of it" {
   expect best_turns(all[4]).any(turn => turn.fall.house.plan.room_at(turn.line.end()) != turn.room)
   circling = best_turns(all[6])[0].fall
   expect circling.trails.find_where(trail => trail.size > 10) is some(i) and circling.is_caught(i)
+}
+
+test "Five Opinions has only one good first word, as its note says" {
+  house = all[11].house()
+  expect readable_lines(house).count(line => solve(play(house, line).fall.house) is not none) == 1
 }

@@ -1,6 +1,7 @@
 // Marks that are drawn over the house while the player chooses a word.
 import browser
 import ../rules/grid { Line, Spot }
+import ../rules/house { House }
 import ../rules/turn { Turn }
 import ./paint { Pen, disc, fill, placed, squares, stroke }
 import ./space { angle_of, middle }
@@ -23,7 +24,7 @@ pub fn draw_reading(pen: Pen, line: Line) {
   }
 }
 
-// Dots the way that the basket would go, and puts a cat's head where it would stop.
+// Dots the way that the basket would go.
 pub fn draw_route(pen: Pen, next: Turn, clock: F64) {
   basket = next.fall.house.basket_index()
   trail = next.fall.trails[basket]
@@ -36,7 +37,13 @@ pub fn draw_route(pen: Pen, next: Turn, clock: F64) {
   stroke(pen, "#4a2518", 0.125, route)
   stroke(pen, "#ffe9a8", 0.085, route)
   pen.restore()
-  placed(pen, middle(end), () => {
+}
+
+// Puts a cat's head where the basket would stop. On a block, it keeps clear of the letter.
+pub fn draw_destination(pen: Pen, now: House, next: Turn) {
+  end = next.fall.house.pieces[next.fall.house.basket_index()].at
+  corner = middle(end).toward(:up, 0.33).toward(:left, 0.33)
+  placed(pen, if now.kind_at(end) is none { middle(end) } else { corner }, () => {
     head = "M-.2 -.04l-.01 -.21l.14 .1h.14l.14 -.1l-.01 .21C.3 .28 -.3 .28 -.2 -.04z"
     stroke(pen, "#4a2518", 0.06, head)
     fill(pen, "#ffe9a8", head)

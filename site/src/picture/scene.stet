@@ -46,8 +46,9 @@ pub fn draw(pen: Pen, shown: Scene, width: F64, height: F64) {
   stairs.draw(pen, plan)
   if shown.preview is some(next) { marks.draw_spotlight(pen, next) }
   draw_door(pen, shown)
-  pieces.draw(pen, shown)
   if shown.preview is some(next) { marks.draw_route(pen, next, shown.clock) }
+  pieces.draw(pen, shown)
+  if shown.preview is some(next) { marks.draw_destination(pen, shown.house, next) }
   if shown.selected is some(line) { marks.draw_reading(pen, line) }
   if shown.cursor is some(spot) and not shown.house.is_cat_out() { marks.draw_cursor(pen, spot) }
 }
