@@ -42,12 +42,7 @@ pub fn settle(house: House) -> Fall {
   claim terminates
   claim result.began_with(house)
 
-  // Nothing is left hanging in the air, unless it was caught circling.
-  claim every i, piece in result.house.pieces {
-    if result.house.below(piece.at) is some(to) and result.house.has_space(piece.kind, to) {
-      result.trails[i].has(piece.at)
-    }
-  }
+  claim result.is_at_rest()
 
   trails = List.filled(house.pieces.size, List<Spot>())
   var fall = Fall { house, trails, frames: [house.pieces.map(piece => piece.at)] }
@@ -60,6 +55,15 @@ pub fn settle(house: House) -> Fall {
   }
 }
 
+// Nothing is left hanging in the air, unless it was caught circling.
+pub spec fn Fall.is_at_rest(self) -> Bool {
+  every i, piece in @house.pieces {
+    if @house.below(piece.at) is some(to) and @house.has_space(piece.kind, to) {
+      @trails[i].has(piece.at)
+    }
+  }
+}
+
 pub spec fn Fall.began_with(self, start: House) -> Bool {
   is_rearranged(start, @house) and every i, piece in start.pieces { @origin(i) == piece.at }
 }
@@ -69,7 +73,7 @@ spec fn Fall.continues(self, earlier: Fall) -> Bool {
     and every i in 0..@trails.size { @origin(i) == earlier.origin(i) }
 }
 
-spec fn Fall.origin(self, index: Int) -> Spot {
+pub spec fn Fall.origin(self, index: Int) -> Spot {
   @trails[index].first() else @house.pieces[index].at
 }
 

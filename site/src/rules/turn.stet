@@ -28,6 +28,11 @@ pub fn play(house: House, line: Line) -> Turn {
       and every i, piece in kept { result.fall.house.pieces[i].kind == piece.kind }
   }
 
+  // The rest fall from where they were, until they can't.
+  claim if succeeds {
+    result.fall.is_at_rest() and every i, piece in kept { result.fall.origin(i) == piece.at }
+  }
+
   // No word makes the cat vanish.
   claim if succeeds and has_cat(house) { has_cat(result.fall.house) }
 
