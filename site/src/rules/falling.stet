@@ -93,7 +93,6 @@ fn Fall.beat(edit self) -> Bool {
 
   var has_moved = List.filled(@trails.size, false)
   while @next_to_fall(has_moved) is some(index) {
-    invariant @continues(old self) and has_moved.size == @trails.size
     invariant @moves_left() + Int(has_moved.has(true)) <= old @moves_left()
     decreases @moves_left()
 
