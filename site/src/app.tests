@@ -174,3 +174,11 @@ test "random clicks and keys never break the page" {
   set_time_limit(5m)
   start_at(6).tab.run_random_steps(40)
 }
+
+test "a room's floorboards move to the side that a word was read toward, and no other room's do" {
+  player = start_at(1)
+  boards = TestColor { r: 0xff, g: 0xee, b: 0xc7, a: 255 }
+  expect player.color(7.47, 1.0) != boards
+  player.drag((4, 3), (7, 3))
+  expect player.color(7.47, 1.0) == boards and player.color(2.47, 1.0).r < 200
+}

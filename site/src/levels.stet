@@ -12,7 +12,7 @@ pub fn Level.house(self) -> House { sketch.build(@sketch, @gravity) }
 pub const all: List<Level> = [
   Level {
     title: "Catnap",
-    note: "Drag across C, A, T. The word reads to the right, so its room will fall to the right.",
+    note: "Get the cat to the red door. Drag across C, A, T, and that room will fall the way you read.",
     par: 1,
     gravity: [(:parlor, :down), (:library, :up), (:attic, :right), (:kitchen, :down)],
     sketch: """
