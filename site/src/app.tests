@@ -136,6 +136,8 @@ test "blocks that circle the house stop in a line behind the first one that's ca
   expect player.prompt()
     == "After FLOW, the Library falls to the left. 1 piece got caught circling."
   expect player.shown_row(2) == "......o..." and player.shown_row(6) == "..@oooo..."
+  badge = TestColor { r: 0x3b, g: 0x2b, b: 0x4a, a: 255 }
+  expect player.color(6.31, 1.69) == badge and player.color(6.31, 2.69) != badge
 }
 
 test "every house can be played through with the pointer, without waiting for things to land" {
@@ -179,6 +181,15 @@ test "a room's floorboards move to the side that a word was read toward, and no 
   player = start_at(1)
   boards = TestColor { r: 0xff, g: 0xee, b: 0xc7, a: 255 }
   expect player.color(7.47, 1.0) != boards
-  player.drag((4, 3), (7, 3))
+  player.hold((4, 3), (7, 3))
+  player.tab.set_frame_rate(30)
+  wait(400ms)
+  player.tab.pointer_up()
+
+  // The swing has only just begun.
+  wait(70ms)
+  expect player.color(7.47, 1.0) != boards
+  player.tab.set_frame_rate(3)
+  wait(4s)
   expect player.color(7.47, 1.0) == boards and player.color(2.47, 1.0).r < 200
 }
