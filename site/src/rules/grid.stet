@@ -10,11 +10,21 @@ pub table Direction | dx: Int | dy: Int | arrow: Str {
 pub data Spot { x: Int, y: Int }
 
 pub fn Spot.toward(self, direction: Direction, steps: Int = 1) -> Spot {
+  // Every other claim goes by the table above, so this one spells the directions out without it.
+  claim match direction {
+    :down => result.x == @x and result.y == @y + steps
+    :left => result.x == @x - steps and result.y == @y
+    :up => result.x == @x and result.y == @y - steps
+    :right => result.x == @x + steps and result.y == @y
+  }
+
   Spot { x: @x + direction.dx * steps, y: @y + direction.dy * steps }
 }
 
 // This is the order of a page of text: higher squares first, and then from left to right.
 pub fn Spot.is_before(self, other: Spot) -> Bool {
+  claim if @y != other.y { result == (@y < other.y) } else { result == (@x < other.x) }
+
   @y < other.y or (@y == other.y and @x < other.x)
 }
 
@@ -24,6 +34,7 @@ pub proof fn order_has_no_ties(a: Spot, b: Spot, c: Spot) {
   claim if a.is_before(b) and b.is_before(c) { a.is_before(c) }
 }
 
+expect [Direction.down, :left, :up, :right].map(way => way.arrow).join("") == "↓←↑→"
 expect Spot { x: 2, y: 5 }.toward(:up, steps: 3) == Spot { x: 2, y: 2 }
 expect Spot { x: 9, y: 0 }.is_before(Spot { x: 0, y: 1 })
 
@@ -31,6 +42,12 @@ expect Spot { x: 9, y: 0 }.is_before(Spot { x: 0, y: 1 })
 pub data Line { start: Spot, direction: Direction, length: Size }
 
 pub fn Line.spot(self, index: Int) -> Spot { @start.toward(@direction, steps: index) }
+
+// A line begins at its start, and goes its way one square at a time.
+pub proof fn line_is_unbroken(line: Line, index: Size) {
+  claim line.spot(0) == line.start
+  claim if line.spot(index + 1) returns next { next == line.spot(index).toward(line.direction) }
+}
 
 pub fn Line.end(self) -> Spot { @spot(@length - 1) }
 

@@ -7,6 +7,9 @@ pub data Piece { kind: Kind, at: Spot }
 
 // The front door opens only for the cat, so a block rests on it as it would on a wall.
 pub fn fits(plan: Plan, kind: Kind, spot: Spot) -> Bool {
+  spec is_door = plan.tiles.get(spot) == some(:front_door)
+  claim result == (plan.room_at(spot) is not none or (is_door and kind == :basket))
+
   match plan.tile(spot) {
     :space(_) => true
     :front_door => kind == :basket
@@ -33,13 +36,31 @@ pub fn House.new(take plan: Plan) -> House {
 pub fn House.gravity(self, room: Room) -> Direction { @downs[Int(room)] }
 
 // The square that a piece here is pulled toward. Only a room pulls.
-pub fn House.below(self, spot: Spot) -> Spot? { spot.toward(@gravity(try @plan.room_at(spot))) }
+pub fn House.below(self, spot: Spot) -> Spot? {
+  claim match @plan.room_at(spot).map(room => @gravity(room)) {
+    none => result is none
+    some(:down) => result is some(to) and to.x == spot.x and to.y == spot.y + 1
+    some(:left) => result is some(to) and to.x == spot.x - 1 and to.y == spot.y
+    some(:up) => result is some(to) and to.x == spot.x and to.y == spot.y - 1
+    some(:right) => result is some(to) and to.x == spot.x + 1 and to.y == spot.y
+  }
+
+  spot.toward(@gravity(try @plan.room_at(spot)))
+}
 
 pub fn House.kind_at(self, spot: Spot) -> Kind? {
+  claim every piece in @pieces {
+    if piece.at == spot { result == piece.kind }
+  }
+
+  claim if result is some(kind) { @pieces.has(Piece { kind, at: spot }) }
+
   @pieces.first_where(piece => piece.at == spot)?.kind
 }
 
 pub fn House.has_space(self, kind: Kind, spot: Spot) -> Bool {
+  claim result == (fits(@plan, kind, spot) and @kind_at(spot) is none)
+
   fits(@plan, kind, spot) and @pieces.all(piece => piece.at != spot)
 }
 
@@ -48,11 +69,17 @@ pub fn House.basket_index(self) -> Int {
 }
 
 pub fn House.is_cat_out(self) -> Bool {
+  // Nothing but the cat can be outside the rooms, and the door is the only place for it.
+  claim result == any piece in @pieces { @plan.room_at(piece.at) is none }
+
   @pieces.any(piece => piece.kind == :basket and @plan.tile(piece.at) == :front_door)
 }
 
 // Returns false, and adds nothing, if the square is solid or taken.
 pub fn House.add(edit self, piece: Piece) -> Bool {
+  claim result == (old self).has_space(piece.kind, piece.at)
+  claim @pieces == if result { old @pieces + [piece] } else { old @pieces }
+
   if not @has_space(piece.kind, piece.at) { return false }
   @pieces.push(piece)
   true

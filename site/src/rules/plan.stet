@@ -15,9 +15,15 @@ pub type Tile = wall | stair | space(Room) | front_door
 // A square that isn't listed is wall.
 pub data Plan { tiles: Map<Spot, Tile> }
 
-pub fn Plan.tile(self, spot: Spot) -> Tile { @tiles.get(spot) else :wall }
+pub fn Plan.tile(self, spot: Spot) -> Tile {
+  claim if @tiles.has(spot) { @tiles.get(spot) == result } else { result == :wall }
+
+  @tiles.get(spot) else :wall
+}
 
 pub fn Plan.room_at(self, spot: Spot) -> Room? {
+  claim every room: Room { (result == room) == (@tiles.get(spot) == some(:space(room))) }
+
   if @tile(spot) is :space(room) { room } else { none }
 }
 
