@@ -32,7 +32,7 @@ pub view Help() {
 view WordList() {
   var typed = ""
   live start = @typed.trim().upper_ascii()
-  live matches = words.all.filter(word => word.starts_with(@start))
+  live matches = words.list.sorted.filter(word => word.starts_with(@start))
 
   <section>
     <label>

@@ -13,6 +13,16 @@ pub fn play(house: House, line: Line) -> Turn {
   claim terminates
   claim succeeds == is_readable(house, line)
 
+  // The turn reports the word that was read, where it lay, and the room of its first letter.
+  claim if succeeds {
+    result.line == line
+      and house.plan.room_at(line.start) == result.room
+      and spells(house, line, result.word.bytes)
+  }
+
+  // No wall, stair, room or door changes.
+  claim if succeeds { identical(result.fall.house.plan, house.plan) }
+
   // The room where the word starts now falls the way that it was read, and no other room changes.
   claim if succeeds {
     every room: Room {
@@ -48,10 +58,15 @@ spec fn has_cat(house: House) -> Bool {
   any piece in house.pieces { piece.kind == :basket }
 }
 
-fn is_readable(house: House, line: Line) -> Bool {
-  line.length >= words.shortest
-    and letters_on(house, line) is some(letters)
-    and words.is_word(letters)
+// The line's squares hold blocks with just these letters, in this order.
+spec fn spells(house: House, line: Line, letters: [u8]) -> Bool {
+  letters.size == line.length
+    and every i, letter in letters { house.kind_at(line.spot(i)) == some(:block(letter)) }
+}
+
+// The line is an unbroken run of three or more blocks, and they spell a word on the list.
+pub spec fn is_readable(house: House, line: Line) -> Bool {
+  line.length >= 3 and any word in words.list.sorted { spells(house, line, word.bytes) }
 }
 
 fn word_on(house: House, line: Line) -> Text {
@@ -64,8 +79,7 @@ fn word_on(house: House, line: Line) -> Text {
 // Returns none unless every square of the line holds a block.
 pub fn letters_on(house: House, line: Line) -> List<u8>? {
   claim if result is some(letters) {
-    letters.size == line.length
-      and every i, letter in letters { house.kind_at(line.spot(i)) == some(:block(letter)) }
+    spells(house, line, letters)
   } else {
     any i in 0..line.length { house.kind_at(line.spot(i)) is not some(:block(_)) }
   }
