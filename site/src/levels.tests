@@ -1,3 +1,4 @@
+import ./rules/agreement { Twins }
 import ./rules/falling { settle }
 import ./rules/solver { solve }
 import ./rules/turn { Turn, play, readable_lines }
@@ -25,6 +26,22 @@ test "every house can be solved in its par, and in no fewer words" {
   level = all[each(0..all.size)]
   turns = best_turns(level)
   expect turns.size == level.par and turns[level.par - 1].fall.house.is_cat_out()
+}
+
+test "the plain model, which tries every order of words, finds the same par" {
+  level = all[each(0..all.size)]
+  expect Twins(level.sketch, level.gravity).model.fewest_words() == level.par
+}
+
+test "wherever a player can get to, the words, the falls and the way out are the model's" {
+  set_time_limit(120s)
+  level = all[each(0..all.size)]
+  var waiting: List<Twins> = [Twins(level.sketch, level.gravity)]
+  while waiting.pop() is some(twins) {
+    twins.expect_best_solution()
+    if twins.model.is_won() { continue }
+    for line in twins.words() { waiting.push(twins.after(line)) }
+  }
 }
 
 test "the houses that teach a rule make use of it" {

@@ -6,6 +6,7 @@ import ./house { House }
 import ./model { Model, Reading, Square, ways }
 import ./plan { Room }
 import ./sketch { build }
+import ./solver { solve }
 import ./turn { Refusal, Turn, play, readable_lines }
 
 // One house, as the rules and the model each have it.
@@ -38,6 +39,19 @@ pub fn Twins.after(self, line: Line) -> Twins {
   expect played.fall.house.plan == @house.plan
   expect_same_fall(played.fall, expected.after, expected.frames)
   Twins { house: played.fall.house, model: expected.after }
+}
+
+// Expects the solver's words to get the cat out in the model, and no fewer words to.
+pub fn Twins.expect_best_solution(self) {
+  solution = solve(@house)
+  expect solution?.size == @model.fewest_words()
+  var twin = copy @model
+  for line in solution else return {
+    expect twin.is_word(reading_of(line))
+    twin = twin.read(reading_of(line)).after
+  }
+
+  expect twin.is_won()
 }
 
 fn expect_same_fall(fall: Fall, after: Model, frames: [List<Square>]) {

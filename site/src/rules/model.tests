@@ -102,6 +102,12 @@ pub fn Model.read(self, reading: Reading) -> Outcome {
   Outcome { word, room, after, frames }
 }
 
+// Tries every order of words, and returns none if none of them gets the cat out.
+pub fn Model.fewest_words(self) -> Int? {
+  if @is_won() { return 0 }
+  @words().filter_map(reading => @read(reading).after.fewest_words()).min().map(rest => rest + 1)
+}
+
 // Where the rules pick one piece after another, this settles a whole beat at once.
 pub fn Model.fall(edit self) -> List<List<Square>> {
   var frames: List<List<Square>> = [@things.map(thing => thing.square)]
