@@ -41,18 +41,26 @@ expect Spot { x: 9, y: 0 }.is_before(Spot { x: 0, y: 1 })
 // A straight run of squares, in the order that they're read.
 pub data Line { start: Spot, direction: Direction, length: Size }
 
-pub fn Line.spot(self, index: Int) -> Spot { @start.toward(@direction, steps: index) }
+pub fn Line.spot(self, index: Int) -> Spot {
+  claim @reaches(result, index)
 
-// A line begins at its start, and goes its way one square at a time.
-pub proof fn line_is_unbroken(line: Line, index: Size) {
-  claim line.spot(0) == line.start
-  claim if line.spot(index + 1) returns next { next == line.spot(index).toward(line.direction) }
+  @start.toward(@direction, steps: index)
+}
+
+// The spot is this many squares along the line. Unlike `spot`, this can't overflow.
+pub spec fn Line.reaches(self, spot: Spot, steps: Int) -> Bool {
+  match @direction {
+    :down => spot.x == @start.x and spot.y == @start.y + steps
+    :left => spot.x == @start.x - steps and spot.y == @start.y
+    :up => spot.x == @start.x and spot.y == @start.y - steps
+    :right => spot.x == @start.x + steps and spot.y == @start.y
+  }
 }
 
 pub fn Line.end(self) -> Spot { @spot(@length - 1) }
 
 pub fn Line.covers(self, spot: Spot) -> Bool {
-  claim result == any i in 0..@length { @spot(i) == spot }
+  claim result == any i in 0..@length { @reaches(spot, i) }
 
   for i in 0..@length {
     if @spot(i) == spot { return true }

@@ -139,7 +139,11 @@ fn Model.granted(self, index: Int, wishes: [Square?], waiting: Int) -> Square? {
   }
 
   ahead = @thing_at(to) else return to
-  if waiting < @things.size and @granted(ahead, wishes, waiting + 1) is not none { to } else { none }
+  if waiting < @things.size and @granted(ahead, wishes, waiting + 1) is not none {
+    to
+  } else {
+    none
+  }
 }
 
 // The squares that a thing has left, in order.

@@ -1,6 +1,6 @@
 // A turn: a word is read and vanishes, its room's gravity swings, and everything falls.
 import ./falling { Fall, settle }
-import ./grid { Direction, Line }
+import ./grid { Direction, Line, Spot }
 import ./house { House }
 import ./plan { Room }
 import ./words
@@ -60,8 +60,9 @@ spec fn has_cat(house: House) -> Bool {
 
 // The line's squares hold blocks with just these letters, in this order.
 spec fn spells(house: House, line: Line, letters: [u8]) -> Bool {
-  letters.size == line.length
-    and every i, letter in letters { house.kind_at(line.spot(i)) == some(:block(letter)) }
+  letters.size == line.length and every i, letter in letters {
+    any piece in house.pieces { line.reaches(piece.at, i) and piece.kind == :block(letter) }
+  }
 }
 
 // The line is an unbroken run of three or more blocks, and they spell a word on the list.
@@ -81,7 +82,9 @@ pub fn letters_on(house: House, line: Line) -> List<u8>? {
   claim if result is some(letters) {
     spells(house, line, letters)
   } else {
-    any i in 0..line.length { house.kind_at(line.spot(i)) is not some(:block(_)) }
+    any i in 0..line.length {
+      every piece in house.pieces { not line.reaches(piece.at, i) or piece.kind == :basket }
+    }
   }
 
   var found = List<u8>()
@@ -95,16 +98,78 @@ pub fn letters_on(house: House, line: Line) -> List<u8>? {
 
 // Every word that could be read now.
 pub fn readable_lines(house: House) -> List<Line> {
+  claim terminates
+  claim every line in result { is_readable(house, line) }
+  claim every line: Line {
+    if is_readable(house, line) { result.has(line) }
+  }
+
   var found = List<Line>()
-  for piece in house.pieces {
-    for direction in Direction.all {
-      var line = Line { start: piece.at, direction, length: words.shortest }
-      while letters_on(house, line) is some(letters) {
-        if words.is_word(letters) { found.push(line) }
-        line.length += 1
+  for i, piece in house.pieces {
+    invariant every line in found { is_readable(house, line) }
+    invariant every line: Line {
+      if is_readable(house, line) and house.pieces[..i].any(done => done.at == line.start) {
+        found.has(line)
       }
+    }
+
+    spec earlier = found
+    for j, direction in Direction.all {
+      invariant every line in found { is_readable(house, line) }
+      invariant every line in earlier { found.has(line) }
+      invariant every line: Line {
+        if is_readable(house, line)
+            and line.start == piece.at
+            and Direction.all[..j].has(line.direction) {
+          found.has(line)
+        }
+      }
+
+      found.append(readable_from(house, piece.at, direction))
     }
   }
 
   found
+}
+
+fn readable_from(house: House, start: Spot, direction: Direction) -> List<Line> {
+  claim terminates
+  claim every line in result { is_readable(house, line) }
+  claim every line: Line {
+    if line.start == start and line.direction == direction and is_readable(house, line) {
+      result.has(line)
+    }
+  }
+
+  var found = List<Line>(), run = Line { start, direction, length: words.shortest }
+  while letters_on(house, run) is some(letters) {
+    invariant run.start == start and run.direction == direction and run.length >= 3
+    invariant every line in found { is_readable(house, line) }
+    invariant every line: Line {
+      if line.start == start
+          and line.direction == direction
+          and line.length < run.length
+          and is_readable(house, line) {
+        found.has(line)
+      }
+    }
+
+    decreases house.pieces.count(piece => steps_along(start, direction, piece.at) >= run.length - 1)
+
+    prove letters[run.length - 1] >= 0
+    prove any piece in house.pieces { steps_along(start, direction, piece.at) == run.length - 1 }
+    if words.is_word(letters) { found.push(run) }
+    run.length += 1
+  }
+
+  found
+}
+
+spec fn steps_along(start: Spot, direction: Direction, spot: Spot) -> Int {
+  match direction {
+    :down => spot.y - start.y
+    :left => start.x - spot.x
+    :up => start.y - spot.y
+    :right => spot.x - start.x
+  }
 }
