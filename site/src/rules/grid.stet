@@ -21,6 +21,11 @@ pub fn Spot.toward(self, direction: Direction, steps: Int = 1) -> Spot {
   Spot { x: @x + direction.dx * steps, y: @y + direction.dy * steps }
 }
 
+// A step in any direction from here can't overflow.
+pub fn Spot.has_neighbors(self) -> Bool {
+  Int.min_value() < @x < Int.max_value() and Int.min_value() < @y < Int.max_value()
+}
+
 // This is the order of a page of text: higher squares first, and then from left to right.
 pub fn Spot.is_before(self, other: Spot) -> Bool {
   claim if @y != other.y { result == (@y < other.y) } else { result == (@x < other.x) }

@@ -37,6 +37,7 @@ pub fn House.gravity(self, room: Room) -> Direction { @downs[Int(room)] }
 
 // The square that a piece here is pulled toward. Only a room pulls.
 pub fn House.below(self, spot: Spot) -> Spot? {
+  claim never panics
   claim match @plan.room_at(spot).map(room => @gravity(room)) {
     none => result is none
     some(:down) => result is some(to) and to.x == spot.x and to.y == spot.y + 1
@@ -93,4 +94,9 @@ pub fn House.move(edit self, index: Int, to: Spot) {
 
 pub fn House.swing(edit self, room: Room, direction: Direction) { @downs[Int(room)] = direction }
 
-pub fn House.clear(edit self, line: Line) { @pieces.retain(piece => not line.covers(piece.at)) }
+pub fn House.clear(edit self, line: Line) {
+  proved require any piece in @pieces { line.reaches(piece.at, line.length - 1) }
+  claim never panics
+
+  @pieces.retain(piece => not line.covers(piece.at))
+}

@@ -13,7 +13,7 @@ pub table Room | title: Str   | initial: u8 {
 pub type Tile = wall | stair | space(Room) | front_door
 
 // A square that isn't listed is wall.
-pub data Plan { tiles: Map<Spot, Tile> }
+pub data Plan { tiles: Map<Spot, Tile> } where tiles.all((spot, _) => spot.has_neighbors())
 
 pub fn Plan.tile(self, spot: Spot) -> Tile {
   claim if @tiles.has(spot) { @tiles.get(spot) == result } else { result == :wall }

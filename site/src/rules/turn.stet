@@ -11,6 +11,7 @@ pub data Turn { word: Text, line: Line, room: Room, fall: Fall }
 
 pub fn play(house: House, line: Line) -> Turn {
   claim terminates
+  claim never panics
   claim succeeds == is_readable(house, line)
 
   // The turn reports the word that was read, where it lay, and the room of its first letter.
@@ -48,6 +49,7 @@ pub fn play(house: House, line: Line) -> Turn {
 
   word = word_on(house, line)
   room = house.plan.room_at(line.start) else panic("a block is always in a room")
+  prove word.bytes[line.length - 1] >= 0
   var swung = copy house
   swung.clear(line)
   swung.swing(room, line.direction)
@@ -99,6 +101,7 @@ pub fn letters_on(house: House, line: Line) -> List<u8>? {
 // Every word that could be read now.
 pub fn readable_lines(house: House) -> List<Line> {
   claim terminates
+  claim never panics
   claim every line in result { is_readable(house, line) }
   claim every line: Line {
     if is_readable(house, line) { result.has(line) }
