@@ -3,6 +3,7 @@
 // Time passes in beats, and in a beat each piece falls at most one square, the way of the room that
 // it's in. Of the pieces that can fall, the one that comes first in reading order always goes next.
 // A piece that comes back to a square that it has left is caught there for the rest of the turn.
+import ./beats { is_possible, places, trail_in }
 import ./grid { Spot }
 import ./house { House }
 
@@ -19,6 +20,8 @@ pub type Fall {
   claim every trail in @trails { has_no_repeats(trail) }
   // Every move is one square long, and goes the way of the room that it starts in.
   claim every i, trail in @trails { follows_gravity(@house, trail, @house.pieces[i].at) }
+  // No frame shows two pieces in one square, or a piece inside a wall or a stair.
+  claim every frame in @frames { is_possible(@house, frame) }
 
 spec fn has_no_repeats(trail: [Spot]) -> Bool {
   every later in 0..trail.size {
@@ -41,17 +44,20 @@ pub spec fn is_rearranged(before: House, after: House) -> Bool {
 pub fn settle(house: House) -> Fall {
   claim terminates
   claim result.began_with(house)
-
   claim result.is_at_rest()
+  claim result.is_shown_by_frames()
 
   trails = List.filled(house.pieces.size, List<Spot>())
   var fall = Fall { house, trails, frames: [house.pieces.map(piece => piece.at)] }
   loop {
     invariant fall.began_with(house)
+    invariant fall.is_shown_by_frames()
     decreases fall.moves_left()
 
+    spec earlier = fall.frames
     if not fall.beat() { return fall }
     fall.frames.push(fall.house.pieces.map(piece => piece.at))
+    prove fall.frames[..fall.frames.size - 1] == earlier
   }
 }
 
@@ -64,13 +70,34 @@ pub spec fn Fall.is_at_rest(self) -> Bool {
   }
 }
 
+// The frames run from where the pieces began to where they stopped, by way of their trails, and no
+// frame is the same as the one before it.
+pub spec fn Fall.is_shown_by_frames(self) -> Bool {
+  @frames.size >= 1
+    and (every i, spot in @frames[0] { spot == @origin(i) })
+    and @frames[@frames.size - 1] == places(@house)
+    and (every i, trail in @trails { trail == trail_in(@frames, i) })
+    and every beat in 1..@frames.size { @frames[beat] != @frames[beat - 1] }
+}
+
 pub spec fn Fall.began_with(self, start: House) -> Bool {
   is_rearranged(start, @house) and every i, piece in start.pieces { @origin(i) == piece.at }
 }
 
 spec fn Fall.continues(self, earlier: Fall) -> Bool {
   is_rearranged(earlier.house, @house)
+    and @frames == earlier.frames
     and every i in 0..@trails.size { @origin(i) == earlier.origin(i) }
+}
+
+// The piece has gone at most one square since `earlier`, and its trail has grown to match.
+spec fn Fall.has_stepped(self, earlier: Fall, index: Int, has_moved: Bool) -> Bool {
+  from = earlier.house.pieces[index].at
+  if has_moved {
+    @house.pieces[index].at != from and @trails[index] == earlier.trails[index] + [from]
+  } else {
+    @house.pieces[index].at == from and @trails[index] == earlier.trails[index]
+  }
 }
 
 pub spec fn Fall.origin(self, index: Int) -> Spot {
@@ -90,10 +117,18 @@ fn Fall.beat(edit self) -> Bool {
   claim if result { @moves_left() < old @moves_left() }
   claim result or every i in 0..@trails.size { not @can_fall(i) }
   claim @continues(old self)
+  claim result == (places(@house) != places(old @house))
+
+  // No piece moves twice in a beat.
+  claim every i, piece in @house.pieces {
+    @has_stepped(old self, i, piece.at != old @house.pieces[i].at)
+  }
 
   var has_moved = List.filled(@trails.size, false)
   while @next_to_fall(has_moved) is some(index) {
     invariant @moves_left() + Int(has_moved.has(true)) <= old @moves_left()
+    invariant @continues(old self) and has_moved.size == @trails.size
+    invariant every i, moved in has_moved { @has_stepped(old self, i, moved) }
     decreases @moves_left()
 
     @drop(index)
@@ -133,6 +168,7 @@ fn Fall.drop(edit self, index: Int) {
   proved require 0 <= index < @trails.size and @can_fall(index)
   claim @moves_left() < old @moves_left()
   claim @continues(old self)
+  claim every i in 0..@trails.size { @has_stepped(old self, i, i == index) }
 
   from = @house.pieces[index].at
   @house.move(index, @house.below(from) else never)

@@ -44,6 +44,9 @@ pub fn play(house: House, line: Line) -> Turn {
     result.fall.is_at_rest() and every i, piece in kept { result.fall.origin(i) == piece.at }
   }
 
+  // The frames that the page plays show that same fall, from start to finish.
+  claim if succeeds { result.fall.is_shown_by_frames() }
+
   // No word makes the cat vanish.
   claim if succeeds and has_cat(house) { has_cat(result.fall.house) }
 
