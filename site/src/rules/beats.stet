@@ -25,3 +25,45 @@ pub spec fn trail_in(frames: [List<Spot>], index: Int) -> [Spot] {
   from = frames[frames.size - 2].get(index) else return earlier
   if frames[frames.size - 1].get(index) == from { earlier } else { earlier + [from] }
 }
+
+// The square that each piece in the last frame would fall into, if no other were in its way. A
+// piece has none if it's out of the door, resting on something solid, or caught circling.
+pub spec fn wishes_after(house: House, frames: [List<Spot>]) -> [Spot?] {
+  frame = frames.last() else return []
+  range_list(0, min(frame.size, house.pieces.size)).map(i => {
+    wish(house, house.pieces[i].kind, frame[i], trail_in(frames, i))
+  })
+}
+
+pub spec fn wish(house: House, kind: Kind, spot: Spot, trail: [Spot]) -> Spot? {
+  to = try house.below(spot)
+  if fits(house.plan, kind, to) and not trail.has(spot) { to } else { none }
+}
+
+// One beat. Of the pieces whose wished-for square is empty, the first in reading order moves, and
+// its wish is spent. That repeats until none can.
+pub spec fn after_beat(frame: [Spot], wishes: [Spot?]) -> [Spot] {
+  require wishes.size == frame.size
+  decreases wishes.count(to => to is not none)
+
+  i = range_list(0, frame.size).first_where(i => goes_next(frame, wishes, i)) else return frame
+  after_beat(frame.with_item_at(i, wishes[i] else frame[i]), wishes.with_item_at(i, none))
+}
+
+pub spec fn goes_next(frame: [Spot], wishes: [Spot?], index: Int) -> Bool {
+  is_ready(frame, wishes, index) and every other, spot in frame {
+    not (is_ready(frame, wishes, other) and spot.is_before(frame[index]))
+  }
+}
+
+pub spec fn is_ready(frame: [Spot], wishes: [Spot?], index: Int) -> Bool {
+  0 <= index < frame.size and wishes.get(index) is some(some(to)) and not frame.has(to)
+}
+
+// Each frame is just what one beat makes of the frame before it.
+pub spec fn keeps_order(house: House, frames: [List<Spot>]) -> Bool {
+  every beat in 1..frames.size {
+    wishes = wishes_after(house, frames[..beat])
+    wishes.size == frames[beat - 1].size and frames[beat] == after_beat(frames[beat - 1], wishes)
+  }
+}

@@ -3,7 +3,9 @@
 // Time passes in beats, and in a beat each piece falls at most one square, the way of the room that
 // it's in. Of the pieces that can fall, the one that comes first in reading order always goes next.
 // A piece that comes back to a square that it has left is caught there for the rest of the turn.
-import ./beats { is_possible, places, trail_in }
+import ./beats {
+  after_beat, goes_next, is_possible, is_ready, keeps_order, places, trail_in, wish, wishes_after,
+}
 import ./grid { Spot }
 import ./house { House }
 
@@ -46,18 +48,22 @@ pub fn settle(house: House) -> Fall {
   claim result.began_with(house)
   claim result.is_at_rest()
   claim result.is_shown_by_frames()
+  claim keeps_order(house, result.frames)
 
   trails = List.filled(house.pieces.size, List<Spot>())
   var fall = Fall { house, trails, frames: [house.pieces.map(piece => piece.at)] }
   loop {
     invariant fall.began_with(house)
     invariant fall.is_shown_by_frames()
+    invariant keeps_order(house, fall.frames)
     decreases fall.moves_left()
 
     spec earlier = fall.frames
+    prove wishes_after(house, earlier) == fall.wishes(List.filled(fall.trails.size, false))
     if not fall.beat() { return fall }
     fall.frames.push(fall.house.pieces.map(piece => piece.at))
     prove fall.frames[..fall.frames.size - 1] == earlier
+    prove every beat in 1..earlier.size { fall.frames[..beat] == earlier[..beat] }
   }
 }
 
@@ -100,6 +106,14 @@ spec fn Fall.has_stepped(self, earlier: Fall, index: Int, has_moved: Bool) -> Bo
   }
 }
 
+// A piece that has moved in this beat has spent its wish.
+spec fn Fall.wishes(self, has_moved: [Bool]) -> [Spot?] {
+  range_list(0, @trails.size).map(i => {
+    piece = @house.pieces[i]
+    if has_moved.get(i) == true { none } else { wish(@house, piece.kind, piece.at, @trails[i]) }
+  })
+}
+
 pub spec fn Fall.origin(self, index: Int) -> Spot {
   @trails[index].first() else @house.pieces[index].at
 }
@@ -119,6 +133,11 @@ fn Fall.beat(edit self) -> Bool {
   claim @continues(old self)
   claim result == (places(@house) != places(old @house))
 
+  // The pieces move in the one fixed order, until none can.
+  spec outcome =
+    after_beat(places(old @house), (old self).wishes(List.filled(old @trails.size, false)))
+  claim places(@house) == outcome
+
   // No piece moves twice in a beat.
   claim every i, piece in @house.pieces {
     @has_stepped(old self, i, piece.at != old @house.pieces[i].at)
@@ -129,11 +148,27 @@ fn Fall.beat(edit self) -> Bool {
     invariant @moves_left() + Int(has_moved.has(true)) <= old @moves_left()
     invariant @continues(old self) and has_moved.size == @trails.size
     invariant every i, moved in has_moved { @has_stepped(old self, i, moved) }
+    invariant after_beat(places(@house), @wishes(has_moved)) == outcome
     decreases @moves_left()
+
+    spec frame = places(@house)
+    spec wishes = @wishes(has_moved)
+    prove every i in 0..@trails.size {
+      is_ready(frame, wishes, i) == (not has_moved[i] and @can_fall(i))
+    }
+
+    prove goes_next(frame, wishes, index)
+    prove every i in 0..frame.size {
+      if goes_next(frame, wishes, i) { i == index }
+    }
 
     @drop(index)
     has_moved[index] = true
+    prove places(@house) == frame.with_item_at(index, wishes[index] else frame[index])
+    prove @wishes(has_moved) == wishes.with_item_at(index, none)
   }
+
+  prove every i in 0..@trails.size { not is_ready(places(@house), @wishes(has_moved), i) }
 
   has_moved.has(true)
 }
@@ -159,6 +194,9 @@ fn Fall.next_to_fall(self, has_moved: [Bool]) -> Int? {
 }
 
 fn Fall.can_fall(self, index: Int) -> Bool {
+  proved require 0 <= index < @trails.size
+  claim never panics
+
   piece = @house.pieces[index]
   to = @house.below(piece.at) else return false
   @house.has_space(piece.kind, to) and not @is_caught(index)
@@ -169,6 +207,7 @@ fn Fall.drop(edit self, index: Int) {
   claim @moves_left() < old @moves_left()
   claim @continues(old self)
   claim every i in 0..@trails.size { @has_stepped(old self, i, i == index) }
+  claim (old @house).below(old @house.pieces[index].at) == @house.pieces[index].at
 
   from = @house.pieces[index].at
   @house.move(index, @house.below(from) else never)

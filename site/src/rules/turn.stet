@@ -1,4 +1,5 @@
 // A turn: a word is read and vanishes, its room's gravity swings, and everything falls.
+import ./beats { keeps_order }
 import ./falling { Fall, settle }
 import ./grid { Direction, Line, Spot }
 import ./house { House }
@@ -46,6 +47,9 @@ pub fn play(house: House, line: Line) -> Turn {
 
   // The frames that the page plays show that same fall, from start to finish.
   claim if succeeds { result.fall.is_shown_by_frames() }
+
+  // Competing falls resolve in the one fixed order, in every beat.
+  claim if succeeds { keeps_order(result.fall.house, result.fall.frames) }
 
   // No word makes the cat vanish.
   claim if succeeds and has_cat(house) { has_cat(result.fall.house) }
