@@ -67,3 +67,61 @@ pub spec fn keeps_order(house: House, frames: [List<Spot>]) -> Bool {
     wishes.size == frames[beat - 1].size and frames[beat] == after_beat(frames[beat - 1], wishes)
   }
 }
+
+// What a player would call unfair, and never sees, whatever the pieces wish for.
+pub proof fn beat_is_fair(frame: [Spot], wishes: [Spot?]) {
+  require wishes.size == frame.size and are_apart(frame)
+
+  spec after = after_beat(frame, wishes)
+  claim after.size == frame.size and are_apart(after)
+
+  // No piece jumps: it stays where it is, or gets the one square that it wished for.
+  claim every i, spot in after { spot == frame[i] or wishes[i] == spot }
+
+  // No piece loses a square to one that's lower, or to one that's level and further right.
+  claim every winner, spot in after {
+    every loser, from in frame {
+      if spot != frame[winner] and wishes[loser] == spot and loser != winner {
+        frame[winner].y < from.y or (frame[winner].y == from.y and frame[winner].x < from.x)
+      }
+    }
+  }
+
+  // No piece waits over a square that ends the beat empty, so a stack falls together.
+  claim every wished in wishes {
+    if wished is some(to) { after.has(to) }
+  }
+
+  // No two pieces pass through each other.
+  claim every i, spot in after {
+    every j in 0..i { spot != frame[j] or after[j] != frame[i] }
+  }
+
+  decreases wishes.count(to => to is not none)
+
+  if range_list(0, frame.size).first_where(i => goes_next(frame, wishes, i)) is some(i) {
+    beat_is_fair(frame.with_item_at(i, wishes[i] else frame[i]), wishes.with_item_at(i, none))
+  } else {
+    prove every i in 0..frame.size { not is_ready(frame, wishes, i) } by {
+      one_goes_next(frame, wishes, i)
+    }
+  }
+}
+
+// If any piece is ready, then one of them goes next.
+proof fn one_goes_next(frame: [Spot], wishes: [Spot?], index: Int) {
+  require 0 <= index < frame.size
+  claim if is_ready(frame, wishes, index) {
+    any i in 0..frame.size { goes_next(frame, wishes, i) }
+  }
+
+  decreases frame.count(spot => spot.is_before(frame[index]))
+
+  rival = range_list(0, frame.size)
+    .first_where(i => is_ready(frame, wishes, i) and frame[i].is_before(frame[index]))
+  if rival is some(i) {
+    one_goes_next(frame, wishes, i)
+  } else {
+    prove if is_ready(frame, wishes, index) { goes_next(frame, wishes, index) }
+  }
+}
