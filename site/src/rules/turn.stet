@@ -34,7 +34,8 @@ pub fn play(house: House, line: Line) -> Turn {
   }
 
   // The word's blocks vanish, and no other piece is lost, added or changed.
-  spec kept = house.pieces.filter(piece => not line.covers(piece.at))
+  spec kept =
+    house.pieces.filter(piece => not any i in 0..line.length { line.reaches(piece.at, i) })
   claim if succeeds {
     result.fall.house.pieces.size == kept.size
       and every i, piece in kept { result.fall.house.pieces[i].kind == piece.kind }
