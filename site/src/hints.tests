@@ -1,10 +1,37 @@
 import test_tabs { wait }
 import ./helpers { start_at }
+import ./levels
+import ./rules/agreement { Twins }
 import ./rules/sketch { build }
 
 test "it counts back to the latest house that still had a way out" {
   (hopeful, hopeless) = (build("@CAT! pppp!", []), build("@XYZ! pppp!", []))
   expect next([hopeful, hopeful, hopeless, hopeless], none) == :go_back(2)
+}
+
+// Checks the hint here, and after every run of words from here. The last `wasted` of the `earlier`
+// houses have no way out.
+fn expect_good_hints(earlier: [House], wasted: Int, now: Twins) {
+  if now.model.is_won() { return }
+  houses = earlier + [now.house]
+  fewest = now.model.fewest_words()
+  hint = next(houses, none)
+  if fewest is some(words) {
+    :first_letter(line) = hint else panic("there's a way out, and the hint doesn't start one")
+    expect now.after(line).model.fewest_words() == words - 1
+  } else {
+    expect hint == :go_back(wasted + 1)
+  }
+
+  for line in now.words() {
+    expect_good_hints(houses, if fewest is none { wasted + 1 } else { 0 }, now.after(line))
+  }
+}
+
+test "wherever a player can get to, a hint starts a shortest way out, or undoes just enough" {
+  set_time_limit(120s)
+  level = levels.all[each(0..levels.all.size)]
+  expect_good_hints([], 0, Twins(level.sketch, level.gravity))
 }
 
 test "a hint gives the first letter, and then the word" with test_tabs {

@@ -1,6 +1,8 @@
+import random
+import ./rules/agreement { tangle }
 import ./rules/helpers { at }
 import ./rules/sketch { build }
-import ./rules/turn { letters_on }
+import ./rules/turn { letters_on, readable_lines }
 
 type Step = press(x: Int, y: Int) | move(x: Int, y: Int) | release
 
@@ -49,4 +51,38 @@ test "a stray tap doesn't spoil the next word" {
 
 test "a release with no press chooses nothing" {
   expect chosen([:release, :press(0, 0), :release, :move(3, 0), :release]).is_empty()
+}
+
+test "any word in any house can be chosen, by a drag or by two taps" (seed: Int) {
+  var rng = random.new(seed)
+  house = tangle(edit rng).house
+  for line in readable_lines(house) {
+    var dragged = Selection.idle, tapped = Selection.idle
+    dragged.press(house, line.start)
+    dragged.move(line.end())
+    expect dragged.release(house) == line and dragged == :idle
+    tapped.press(house, line.start)
+    expect tapped.release(house) is none
+    tapped.press(house, line.end())
+    expect tapped.release(house) == line and tapped == :idle
+  }
+}
+
+// The prompt spells the selection out, and would panic at a gap.
+test "whatever the pointer does, only blocks are selected, and what's read is what was shown" (
+  seed: Int,
+) {
+  var rng = random.new(seed), state = Selection.idle
+  house = tangle(edit rng).house
+  for _step in 0..60 {
+    spot = at(rng.between(-1, 5), rng.between(-1, 4))
+    shown = state.line(house)
+    match rng.below(3) {
+      0 => state.press(house, spot)
+      1 => state.move(spot)
+      else => if state.release(house) is some(line) { expect shown == line }
+    }
+
+    if state.line(house) is some(line) { expect letters_on(house, line) is not none }
+  }
 }

@@ -1,7 +1,9 @@
+import random
+import ../rules/agreement { tangle }
 import ../rules/grid { Line }
 import ../rules/helpers { at }
 import ../rules/sketch { build }
-import ../rules/turn { play }
+import ../rules/turn { play, readable_lines }
 
 fn after(seconds: F64) -> Replay {
   before = build("@CAT. ppppk\n####. ####k", [])
@@ -28,4 +30,24 @@ test "only the word's room swings, and it goes the shorter way" {
 test "turning a corner isn't a landing, and stopping is" {
   played = after(0.0).turn
   expect landings(played, 1.2) == 0 and landings(played, 1.3) == 1
+}
+
+test "a replay shows each frame in turn, with all of its pieces in step" (seed: Int) {
+  var rng = random.new(seed)
+  before = tangle(edit rng).house
+  turn = play(before, rng.choice(readable_lines(before)) else return)
+  frames = turn.fall.frames
+
+  // Things pick up speed for two beats, and then take a tenth of a second for each.
+  for beat, frame in frames {
+    seconds = vanishing + if beat < 2 { (0.08 * F64(beat)).sqrt() } else { 0.2 + 0.1 * F64(beat) }
+    for i, spot in frame {
+      shown = Replay { before, turn, seconds }.place(i)
+      expect shown.x.is_near(F64(spot.x), 0.001) and shown.y.is_near(F64(spot.y), 0.001)
+    }
+  }
+
+  for i, piece in turn.fall.house.pieces {
+    expect Replay { before, turn, seconds: duration(turn) }.place(i) == middle(piece.at)
+  }
 }
