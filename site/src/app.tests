@@ -66,6 +66,22 @@ test "a wrong turn can be undone, and so can a restart" {
   expect player.shown_row(2) == ".....@..." and player.shown_row(3) == "....oooo."
 }
 
+test "Undo takes back one word at a time, and never reaches into another house" {
+  var player = start_at(4)
+  player.drag((5, 3), (3, 3))
+  (compass, row) = (player.compass(), player.shown_row(3))
+  player.drag((3, 3), (5, 3))
+  player.tab.click("Undo")
+  wait(400ms)
+  expect player.words_read() == ["RAW ←"]
+  expect player.compass() == compass and player.shown_row(3) == row
+  player.tab.click("Houses")
+  player.tab.click(css(".street button", showing: "1. Catnap"))
+  player = looking_at(player.tab, 0)
+  player.press("z")
+  expect player.words_read().is_empty() and player.tab.is_disabled("Undo")
+}
+
 test "a second finger is ignored, and a touch that's interrupted reads nothing" {
   player = start()
   (c, t) = (player.pixel(2.0, 7.0), player.pixel(4.0, 7.0))

@@ -6,7 +6,7 @@ import ./picture/replay { Replay, duration, landings }
 import ./picture/space { corners, middle }
 import ./progress
 import ./rules/grid { Direction, Line, Spot }
-import ./rules/turn as turns { Refusal, Turn, play, readable_lines }
+import ./rules/turn as turns { Refusal, Turn, letters_on, play, readable_lines }
 import ./selection as selecting { Selection }
 import ./sound
 
@@ -38,6 +38,17 @@ pub live selected = @selection.line(@house)
 
 // What would happen if the selected line were read.
 pub live preview = turn_if_read()
+
+// Each turn was played in the house that the one before it left, through any undo or change of
+// level, so the rules that are proved of `play` hold of the whole game.
+tested claim every i, turn in @played {
+  before = @played.get(i - 1)?.fall.house else @first_house
+  not before.is_cat_out() and ((play(before, turn.line) == turn) catch _ { false })
+}
+
+// Neither a selection nor a hint outlives the blocks that it was on.
+tested claim if @selected is some(line) { letters_on(@house, line) is not none }
+tested claim if @hint?.revealed() is some(line) { letters_on(@house, line) is not none }
 
 fn turn_if_read() -> Turn? {
   play(@house, try @selected) catch _ { return none }

@@ -24,6 +24,21 @@ test "a win in one tab keeps what another tab has saved, and a better score repl
   expect player.tab.texts(css(".street small"))[..2] == ["★ Out in 1", "Out in 3"]
 }
 
+test "a win in more words doesn't replace a better score" {
+  player = start_at(4)
+  player.tab.store(
+    :local,
+    "progress",
+    `{"fewest_words":{"On the Threshold":2},"last_opened":"On the Threshold"}`,
+  )
+  player.drag((5, 3), (3, 3))
+  player.drag((3, 3), (5, 3))
+  player.drag((4, 3), (4, 5))
+  expect player.prompt() == "Out in 3 words, and still asleep."
+  player.tab.click("Houses")
+  expect player.tab.texts(css(".street small"))[4] == "★ Out in 2"
+}
+
 test "progress that makes no sense is ignored" {
   tab = open_blank_tab()
   tab.store(:local, "progress", each("meow", `{"last_opened":"The Doghouse"}`))
