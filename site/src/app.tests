@@ -78,8 +78,9 @@ test "Undo takes back one word at a time, and never reaches into another house" 
   player.tab.click("Houses")
   player.tab.click(css(".street button", showing: "1. Catnap"))
   player = looking_at(player.tab, 0)
+  expect player.tab.is_disabled("Undo")
   player.press("z")
-  expect player.words_read().is_empty() and player.tab.is_disabled("Undo")
+  expect player.words_read().is_empty()
 }
 
 test "a second finger is ignored, and a touch that's interrupted reads nothing" {
