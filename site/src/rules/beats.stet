@@ -119,9 +119,5 @@ proof fn one_goes_next(frame: [Spot], wishes: [Spot?], index: Int) {
 
   rival = range_list(0, frame.size)
     .first_where(i => is_ready(frame, wishes, i) and frame[i].is_before(frame[index]))
-  if rival is some(i) {
-    one_goes_next(frame, wishes, i)
-  } else {
-    prove if is_ready(frame, wishes, index) { goes_next(frame, wishes, index) }
-  }
+  if rival is some(i) { one_goes_next(frame, wishes, i) }
 }

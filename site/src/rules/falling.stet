@@ -62,6 +62,8 @@ pub fn settle(house: House) -> Fall {
     prove wishes_after(house, earlier) == fall.wishes(List.filled(fall.trails.size, false))
     if not fall.beat() { return fall }
     fall.frames.push(fall.house.pieces.map(piece => piece.at))
+
+    // A new frame changes nothing about the beats before it.
     prove fall.frames[..fall.frames.size - 1] == earlier
     prove every beat in 1..earlier.size { fall.frames[..beat] == earlier[..beat] }
   }
@@ -151,6 +153,7 @@ fn Fall.beat(edit self) -> Bool {
     invariant after_beat(places(@house), @wishes(has_moved)) == outcome
     decreases @moves_left()
 
+    // The piece that was picked is the one that `after_beat` would move.
     spec frame = places(@house)
     spec wishes = @wishes(has_moved)
     prove every i in 0..@trails.size {

@@ -57,6 +57,8 @@ pub fn play(house: House, line: Line) -> Turn {
 
   word = word_on(house, line)
   room = house.plan.room_at(line.start) else panic("a block is always in a room")
+
+  // The word has a last letter, so the line ends on a piece, as `clear` requires.
   prove word.bytes[line.length - 1] >= 0
   var swung = copy house
   swung.clear(line)
@@ -117,17 +119,14 @@ pub fn readable_lines(house: House) -> List<Line> {
 
   var found = List<Line>()
   for i, piece in house.pieces {
-    invariant every line in found { is_readable(house, line) }
     invariant every line: Line {
       if is_readable(house, line) and house.pieces[..i].any(done => done.at == line.start) {
         found.has(line)
       }
     }
 
-    spec earlier = found
     for j, direction in Direction.all {
       invariant every line in found { is_readable(house, line) }
-      invariant every line in earlier { found.has(line) }
       invariant every line: Line {
         if is_readable(house, line)
             and line.start == piece.at
@@ -154,8 +153,6 @@ fn readable_from(house: House, start: Spot, direction: Direction) -> List<Line> 
 
   var found = List<Line>(), run = Line { start, direction, length: words.shortest }
   while letters_on(house, run) is some(letters) {
-    invariant run.start == start and run.direction == direction and run.length >= 3
-    invariant every line in found { is_readable(house, line) }
     invariant every line: Line {
       if line.start == start
           and line.direction == direction
@@ -165,9 +162,9 @@ fn readable_from(house: House, start: Spot, direction: Direction) -> List<Line> 
       }
     }
 
+    // Each longer run leaves fewer pieces ahead of it.
     decreases house.pieces.count(piece => steps_along(start, direction, piece.at) >= run.length - 1)
 
-    prove letters[run.length - 1] >= 0
     prove any piece in house.pieces { steps_along(start, direction, piece.at) == run.length - 1 }
     if words.is_word(letters) { found.push(run) }
     run.length += 1
