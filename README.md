@@ -12,24 +12,42 @@ The page is written in Stet, whose pages are experimental. It has only been trie
 
 ## The rules
 
-These are proved, for any house:
+### Proved
 
-- No two pieces ever share a square, and none is ever inside a wall or a stair.
-- A line is accepted exactly when it's an unbroken run of three or more blocks that the word lookup finds. The lookup itself is only tested.
-- A word turns the room of its first letter the way that it was read, and turns no other room.
+These hold for one turn, in any house:
+
+- A line is accepted exactly when it's an unbroken run of three or more blocks that spell a word on the list.
+- The search for words finds every such line, in all four directions, and no other.
+- A word turns the room of its first letter the way that it was read, and turns no other room. The floor plan never changes.
+- The word, line and room that a turn reports are the ones that were read.
 - The word's blocks vanish, and nothing else does. The cat is never lost.
+- No two pieces ever share a square, and none is ever inside a wall or a stair. Only the cat can be in the front door.
 - Each move is one square long, and goes the way of the room that it starts in.
-- The piece that's picked to fall next is the highest of those that are ready, and then the leftmost.
+- A fall goes in beats, and a piece moves at most once in each. Of the pieces that are ready, the highest always moves next, and then the leftmost.
+- So no piece loses a square to one that comes later in that order, none waits over a square that stays empty, and no two pass through each other.
 - No piece moves on from its first repeated square, and no other piece is left in midair.
-- Every turn ends.
+- The frames that the page is given show the start and then each beat, follow the pieces' trails, and end at the final house. Pieces don't overlap in any of them.
+- Every turn ends, and none panics.
 
-The proofs share a few small definitions with the code, and those are only tested: which way each direction points, which square is below another, which square comes first, and which squares are solid.
+The claims are written with a few of the code's own definitions. Directions, reading order, the square below and which squares are solid each have a claim of their own, which spells them out. Reading a room's gravity has none, and is tested.
 
-These are only tested, too:
+### Where the proofs stop
 
-- Every house starts at rest, and can be solved in the number of words that it states but no fewer.
-- A stack falls together, and the order in which pieces are listed changes nothing.
-- The solver and the hints, dragging, tapping and keys, Undo, saved progress, and what's drawn.
+- They begin with a house and a word list. Building those from the sketches and from words.txt is only tested.
+- They say when a line is refused, but not which reason is given.
+- They end at the frames, and say nothing of what's drawn. Pieces slide from one frame to the next, so one that follows another round a corner clips it for a moment.
+- They don't cover the solver, so the hints and each house's par are only tested.
+- They don't cover the page, which chooses what to play and what to show.
+
+### Tested
+
+rules/model.tests is a slow, plain version of the game that shares no code with the rules. The tests compare the two on words, refusals and every beat of every turn, in houses that are made up at random.
+
+They also go to every position that a player can reach in the fourteen houses. There the words and the falls are the model's, and a hint either starts a shortest way out or undoes just enough words. Every house starts at rest, and the model finds the par that it states.
+
+After each event of a page test, three claims in game.stet check that the words played are a chain of real turns, and that a selection or a hint lies on blocks. The page doesn't check those as it runs.
+
+Dragging, tapping and keys, Undo, saved progress, the replay's timing and what's drawn have ordinary tests. So does the rule that the order in which pieces are listed changes nothing.
 
 The tests check the Sound button, but nobody has listened to the sounds.
 
@@ -38,13 +56,14 @@ The tests check the Sound button, but nobody has listened to the sounds.
 - The front door opens only for the cat. A block rests on it, and may be in the way.
 - The basket falls, competes and gets caught circling just as a block does.
 - Going back and forth between two rooms counts as circling. A caught piece is free again on the next turn.
+- A full ring of pieces, each waiting for the next, stays where it is.
 - A word may cross a doorway, and may be part of a longer run of blocks.
 - The list has about 3,200 common words, most of them short. It isn't a whole dictionary, and you can search it under Rules.
 - Every house is open from the start. The browser keeps your fewest words for each, the house that's open and the sound setting. A reload starts that house again.
 
 ## The code
 
-In site/src, rules/ has the game and its claims, picture/ draws the canvas, and levels.stet has the houses. game.stet holds the state, and app.stet puts the views together. The floor plans were drawn by hand, and most of the letters were placed by a search that isn't part of this project. If you add a word or change a house, levels.tests checks the houses again.
+In site/src, rules/ has the game and its claims, with rules/beats.stet saying what a fall has to look like. picture/ draws the canvas, and levels.stet has the houses. game.stet holds the state, and app.stet puts the views together. The floor plans were drawn by hand, and most of the letters were placed by a search that isn't part of this project. If you add a word or change a house, levels.tests checks the houses again. proofs/ keeps the proofs that took a long search.
 
 The page uses Stet's look, icons, dialog, shortcuts and extra/undo. It leaves out:
 

@@ -57,6 +57,11 @@ test "two blocks that meet head on don't pass through each other" {
   expect drawn(settle(build("AB pk", [(:parlor, :right), (:kitchen, :left)])).house) == "AB"
 }
 
+test "a full ring of blocks, each waiting for the next, stays where it is" {
+  ways: List<(Room, Direction)> = [(:kitchen, :right), (:attic, :up), (:library, :left)]
+  expect settle(build("AD pl\nBC ka", ways)).frames.size == 1
+}
+
 test "the front door lets out the basket, and no block" {
   expect drawn(settle(build("A@.! ppp!", [(:parlor, :right)])).house) == "..A@"
   expect drawn(settle(build("@A.! ppp!", [(:parlor, :right)])).house) == ".@A!"
