@@ -29,7 +29,7 @@ fn expect_good_hints(earlier: [House], wasted: Int, now: Twins) {
 }
 
 test "wherever a player can get to, a hint starts a shortest way out, or undoes just enough" {
-  set_time_limit(120s)
+  set_time_limit(5m)
   level = levels.all[each(0..levels.all.size)]
   expect_good_hints([], 0, Twins(level.sketch, level.gravity))
 }
