@@ -51,3 +51,13 @@ test "a replay shows each frame in turn, with all of its pieces in step" (seed: 
     expect Replay { before, turn, seconds: duration(turn) }.place(i) == middle(piece.at)
   }
 }
+
+test "a block that follows another round a corner waits until the corner is clear" {
+  before = build("CAT## ppp##\n##XY# ##kl#\n###.# ###l#", [(:kitchen, :right)])
+  turn = play(before, Line { start: at(0, 0), direction: :right, length: 3 })
+  expect turn.fall.frames == [[at(2, 1), at(3, 1)], [at(3, 1), at(3, 2)]]
+
+  // This is halfway through the one beat.
+  halfway = Replay { before, turn, seconds: vanishing + 0.2 }
+  expect halfway.place(0).x.is_near(2.0, 0.001) and halfway.place(1).y.is_near(2.0, 0.001)
+}
