@@ -1,4 +1,5 @@
 import random
+import ../levels
 import ../rules/agreement { tangle }
 import ../rules/grid { Line }
 import ../rules/helpers { at }
@@ -60,4 +61,49 @@ test "a block that follows another round a corner waits until the corner is clea
   // This is halfway through the one beat.
   halfway = Replay { before, turn, seconds: vanishing + 0.2 }
   expect halfway.place(0).x.is_near(2.0, 0.001) and halfway.place(1).y.is_near(2.0, 0.001)
+}
+
+// Watches a turn as a fast screen would show it.
+fn expect_clean_replay(before: House, turn: Turn) {
+  var shown = turn.fall.frames[0].map(middle), seconds = vanishing
+  while seconds < duration(turn) {
+    seconds += 0.004
+    moment = Replay { before, turn, seconds }
+    next = List.filled_by(shown.size, i => moment.place(i))
+    for i, place in next {
+      // No piece jumps a square, and each keeps out of the walls and of every other piece.
+      expect gap(place, shown[i]) < 0.999
+      expect squares_under(place).all(spot => before.plan.tile(spot) is :space(_) | :front_door)
+      expect next[..i].all(other => gap(place, other) > 0.999)
+    }
+
+    shown = next
+  }
+}
+
+// Two squares overlap if this is less than 1.
+fn gap(a: Point, b: Point) -> F64 { max((a.x - b.x).abs(), (a.y - b.y).abs()) }
+
+fn squares_under(place: Point) -> List<Spot> {
+  [(-0.49, -0.49), (0.49, -0.49), (-0.49, 0.49), (0.49, 0.49)].map(
+    ((dx, dy)) => Point { x: place.x + dx, y: place.y + dy }.spot()
+  )
+}
+
+test "in any tangle of rooms, pieces are never shown overlapping, even between frames" (seed: Int) {
+  var rng = random.new(seed)
+  before = tangle(edit rng).house
+  expect_clean_replay(before, play(before, rng.choice(readable_lines(before)) else return))
+}
+
+test "wherever a player can get to, pieces are never shown overlapping" {
+  set_time_limit(120s)
+  var waiting: List<House> = [levels.all[each(0..levels.all.size)].house()]
+  while waiting.pop() is some(before) {
+    for line in readable_lines(before) {
+      turn = play(before, line)
+      expect_clean_replay(before, turn)
+      if not turn.fall.house.is_cat_out() { waiting.push(turn.fall.house) }
+    }
+  }
 }
