@@ -35,7 +35,7 @@ The claims are written with a few of the code's own definitions. Directions, rea
 
 - They begin with a house and a word list. Building those from the sketches and from words.txt is only tested.
 - They say when a line is refused, but not which reason is given.
-- They end at the frames, and say nothing of what's drawn. Pieces slide from one frame to the next, so one that follows another round a corner clips it for a moment.
+- They end at the frames, and say nothing of what's drawn, or of how pieces slide from one frame to the next.
 - They don't cover the solver, so the hints and each house's par are only tested.
 - They don't cover the page, which chooses what to play and what to show.
 
@@ -44,6 +44,8 @@ The claims are written with a few of the code's own definitions. Directions, rea
 rules/model.tests is a slow, plain version of the game that shares no code with the rules. The tests compare the two on words, refusals and every beat of every turn, in houses that are made up at random.
 
 They also go to every position that a player can reach in the fourteen houses. There the words and the falls are the model's, and a hint either starts a shortest way out or undoes just enough words. Every house starts at rest, and the model finds the par that it states.
+
+Replays are watched between their frames, for all of those turns and in random houses. No piece's square is ever shown over another's, or over a wall or a stair.
 
 After each event of a page test, three claims in game.stet check that the words played are a chain of real turns, and that a selection or a hint lies on blocks. The page doesn't check those as it runs.
 

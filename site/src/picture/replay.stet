@@ -68,8 +68,24 @@ fn Replay.angle_at(self, spot: Spot) -> F64 {
 fn Replay.stride(self, index: Int) -> (Spot, Spot, F64) {
   frames = @turn.fall.frames
   beats = min(beats_after(@seconds), F64(frames.size - 1))
-  (earlier, later) = (beats.floor().to_int_clamped(), beats.ceil().to_int_clamped())
-  (frames[earlier][index], frames[later][index], beats - beats.floor())
+  earlier = frames[beats.floor().to_int_clamped()]
+  later = frames[beats.ceil().to_int_clamped()]
+
+  // A piece can't slide into a corner while another slides out of it, so the straight parts of a
+  // queue share the beat, from the front to the back. Played backward, the back is the front.
+  (ahead, behind) = (corners_ahead(earlier, later, index), corners_ahead(later, earlier, index))
+  share = (beats - beats.floor()) * F64(ahead + 1 + behind) - F64(ahead)
+  (earlier[index], later[index], share.clamp(0.0, 1.0))
+}
+
+// How many corners there are in the queue that this piece follows from one frame to the next. A
+// queue always has a front, since a full ring never moves.
+fn corners_ahead(earlier: [Spot], later: [Spot], index: Int) -> Int {
+  (from, to) = (earlier[index], later[index])
+  if from == to { return 0 }
+  leader = earlier.find(to) else return 0
+  is_corner = later[leader].x != from.x and later[leader].y != from.y
+  Int(is_corner) + corners_ahead(earlier, later, leader)
 }
 
 // Goes the shorter way round.
