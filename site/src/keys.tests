@@ -47,3 +47,13 @@ test "tabbing to the house shows the cursor" {
   player.press("tab")
   expect player.tab.texts(css("#cursor")) == ["The cat, in the Parlor, column 1, row 7"]
 }
+
+test "a word isn't promised while the cursor is past its end, where Space wouldn't read it" {
+  player = start()
+  player.press("right right space right right right")
+  expect player.prompt() == "C…"
+  player.press("left")
+  expect player.prompt() == "CAT will make the Parlor fall to the right."
+  player.press("space")
+  expect player.words_read() == ["CAT →"]
+}
