@@ -19,6 +19,13 @@ pub fn Selection.line(self, house: House) -> Line? {
 }
 
 pub fn Selection.press(edit self, house: House, spot: Spot) {
+  // If a line is shown from a marked letter to the pointer, a press there takes hold of that line.
+  claim if old self is :marked(_, pointer)
+      and pointer == spot
+      and (old self).line(house) is some(shown) {
+    shown.length <= 1 or (self is :pressed(_, _) and @line(house) == shown)
+  }
+
   self = match self {
     _ if not has_block(house, spot) => :idle
     :marked(start, _) if start == spot => :dragging(spot, spot)
@@ -39,6 +46,12 @@ pub fn Selection.move(edit self, spot: Spot) {
 // Returns the line that was chosen, if this finishes one. A drag that ends where it began is
 // dropped.
 pub fn Selection.release(edit self, house: House) -> Line? {
+  // Letting go of two or more blocks chooses just the line that's shown, and nothing else chooses
+  // one.
+  spec shown = (old self).line(house)
+  spec is_held = old self is :pressed(_, _) | :dragging(_, _)
+  claim result == if is_held and shown is some(line) and line.length > 1 { shown } else { none }
+
   if self is :marked(_, _) { return none }
   line = try @line(house)
   self = if line.length == 1 and self is :pressed(_, _) {
