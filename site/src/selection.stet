@@ -13,8 +13,13 @@ pub type Selection =
 pub fn Selection.line(self, house: House) -> Line? {
   match self {
     :idle => none
-    :pressed(start, pointer) | :dragging(start, pointer) | :marked(start, pointer) =>
-      line_toward(house, start, pointer)
+    :pressed(start, pointer) | :dragging(start, pointer) => line_toward(house, start, pointer)
+
+    // Unlike a drag, a second tap has to be right on the last letter.
+    :marked(start, pointer) => {
+      line = line_toward(house, start, pointer)
+      if line.end() == pointer { line } else { Line { ..line, length: 1 } }
+    }
   }
 }
 
