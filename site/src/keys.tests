@@ -1,5 +1,5 @@
 import test_tabs { css, wait }
-import ./helpers { start }
+import ./helpers { start, start_at }
 
 with test_tabs
 
@@ -56,4 +56,22 @@ test "a word isn't promised while the cursor is past its end, where Space wouldn
   expect player.prompt() == "CAT will make the Parlor fall to the right."
   player.press("space")
   expect player.words_read() == ["CAT →"]
+}
+
+test "Space reads the word that's shown, even if the mouse has moved since the cursor did" {
+  player = start_at(1)
+  player.press("right down left space right right right")
+  player.point(5, 3)
+  expect player.prompt() == "STAR will make the Parlor fall to the right."
+  player.press("space")
+  expect player.words_read() == ["STAR →"]
+}
+
+test "when the cursor appears, a word that the mouse was over is no longer promised" {
+  player = start_at(1)
+  player.tap(4, 3)
+  player.point(7, 3)
+  expect player.prompt() == "STAR will make the Parlor fall to the right."
+  player.press(each("right", "space"))
+  expect player.prompt() == "S…"
 }
