@@ -50,6 +50,9 @@ tested claim every i, turn in @played {
 tested claim if @selected is some(line) { letters_on(@house, line) is not none }
 tested claim if @hint?.revealed() is some(line) { letters_on(@house, line) is not none }
 
+// Space presses at the cursor, so that's where the page has to be showing what a press would do.
+tested claim if @cursor is some(spot) and @selection is :marked(_, pointer) { pointer == spot }
+
 fn turn_if_read() -> Turn? {
   play(@house, try @selected) catch _ { return none }
 }

@@ -1,3 +1,4 @@
+import random
 import test_tabs { css, wait }
 import ./helpers { start, start_at }
 
@@ -74,4 +75,31 @@ test "when the cursor appears, a word that the mouse was over is no longer promi
   expect player.prompt() == "STAR will make the Parlor fall to the right."
   player.press(each("right", "space"))
   expect player.prompt() == "S…"
+}
+
+test "however the mouse and the keys are mixed, Space reads a word just when the page promises it" {
+  set_time_limit(120s)
+  player = start_at(1)
+  var rng = random.new(1), kept_promises = 0
+  for _word in 0..16 {
+    // One end of STAR is marked, and then the mouse and the cursor each go somewhere along it.
+    player.tap(if rng.chance(0.5) { 4 } else { 7 }, 3)
+    player.press("down down")
+    for _step in 0..3 {
+      match rng.below(3) {
+        0 => player.press("left")
+        1 => player.press("right")
+        else => player.point(rng.between(3, 7), 3)
+      }
+    }
+
+    (word, promise) = player.prompt().cut_text(" will make")
+    player.press("space")
+    expect player.words_read().map(read => "{read.cut(' ').0}")
+      == if promise is none { [] } else { [word] }
+    if promise is not none { kept_promises += 1 }
+    player.press("r")
+  }
+
+  expect kept_promises >= 3
 }
