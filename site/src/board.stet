@@ -23,7 +23,9 @@ fn press(event: PointerEvent) {
 }
 
 fn move(event: PointerEvent) {
-  if not is_extra(event) { game.point_at(spot_under(event)) }
+  if is_extra(event) { return }
+  if @held_by is not none { game.hide_cursor() }
+  game.point_at(spot_under(event))
 }
 
 fn release(event: PointerEvent) {

@@ -81,9 +81,10 @@ pub fn press(spot: Spot) {
   if @selected is some(line) { sound.letter(line.length) }
 }
 
+// While the cursor shows, a selection follows it, and not the mouse. A click or a drag hides it.
 pub fn point_at(spot: Spot) {
   before = @selected?.length
-  @selection.move(spot)
+  @selection.move(@cursor else spot)
   if @selected is some(line) and before != line.length { sound.letter(line.length) }
 }
 
@@ -94,9 +95,7 @@ pub fn release() {
 pub fn move_cursor(direction: Direction) {
   to = @cursor?.toward(direction) else return show_cursor()
   (low, high) = corners(@house.plan)
-  if not (low.x <= middle(to).x <= high.x and low.y <= middle(to).y <= high.y) { return }
-  @cursor = to
-  point_at(to)
+  if low.x <= middle(to).x <= high.x and low.y <= middle(to).y <= high.y { put_cursor(to) }
 }
 
 pub fn tap_cursor() {
@@ -106,7 +105,12 @@ pub fn tap_cursor() {
 
 // It starts where the cat did, since the cat may have left the house by now.
 pub fn show_cursor() {
-  @cursor = @cursor else @first_house.pieces[@first_house.basket_index()].at
+  put_cursor(@cursor else @first_house.pieces[@first_house.basket_index()].at)
+}
+
+fn put_cursor(spot: Spot) {
+  @cursor = spot
+  point_at(spot)
 }
 
 pub fn hide_cursor() { @cursor = none }

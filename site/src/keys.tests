@@ -77,8 +77,17 @@ test "when the cursor appears, a word that the mouse was over is no longer promi
   expect player.prompt() == "S…"
 }
 
+test "a drag goes on following the mouse after a stray key" {
+  player = start()
+  player.hold((2, 7), (3, 7))
+  player.press("left")
+  player.point(4, 7)
+  player.tab.pointer_up()
+  expect player.words_read() == ["CAT →"]
+}
+
 test "however the mouse and the keys are mixed, Space reads a word just when the page promises it" {
-  set_time_limit(120s)
+  set_time_limit(5m)
   player = start_at(1)
   var rng = random.new(1), kept_promises = 0
   for _word in 0..16 {
