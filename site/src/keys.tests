@@ -1,6 +1,8 @@
 import random
-import test_tabs { css, wait }
-import ./helpers { start, start_at }
+import test_tabs { becomes_true, css, wait }
+import ./helpers { Player, looking_at, start, start_at }
+import ./levels
+import ./rules/solver { solve }
 
 with test_tabs
 
@@ -111,4 +113,29 @@ test "however the mouse and the keys are mixed, Space reads a word just when the
   }
 
   expect kept_promises >= 3
+}
+
+// Plays the largest house in a window of this size, up to its last word.
+fn nearly_out(width: Int, height: Int) -> Player {
+  tab = start_at(13).tab
+  tab.resize(width, height)
+  player = looking_at(tab, 13)
+  for line in (solve(levels.all[13].house()) else [])[..5] {
+    player.hold((line.start.x, line.start.y), (line.end().x, line.end().y))
+    tab.pointer_up()
+  }
+
+  player
+}
+
+test "in a small window, the arrows scroll the words that were read" {
+  set_time_limit(120s)
+  player = nearly_out(640, 400)
+  (row, last) = (css(".words-read"), css(".words-read li", text: "DEN →"))
+  expect not player.tab.bounding_box(last).overlaps(player.tab.bounding_box(row))
+  player.press("shift+tab right right right right")
+  expect becomes_true(
+    5s,
+    () => player.tab.bounding_box(last).overlaps(player.tab.bounding_box(row)),
+  )
 }
