@@ -139,3 +139,23 @@ test "in a small window, the arrows scroll the words that were read" {
     () => player.tab.bounding_box(last).overlaps(player.tab.bounding_box(row)),
   )
 }
+
+test "in any shape of window, Tab and the arrows can bring the latest word into full view" {
+  set_time_limit(5m)
+  (width, height) = each((320, 568), (568, 320), (1280, 600))
+  player = nearly_out(width, height)
+  tab = player.tab
+  for _stop in 0..10 {
+    player.press("tab")
+    if tab.count(css(".story:focus-within")) > 0 { player.press("down right ".repeat(6)) }
+  }
+
+  for box in [".words-read", ".story"] {
+    expect becomes_true(5s, () => {
+      (word, frame) =
+        (tab.bounding_box(css(".words-read li", text: "DEN →")), tab.bounding_box(css(box)))
+      word.x + word.width <= frame.x + frame.width + 1.0
+        and word.y + word.height <= frame.y + frame.height + 1.0
+    })
+  }
+}
