@@ -159,3 +159,12 @@ test "in any shape of window, Tab and the arrows can bring the latest word into 
     })
   }
 }
+
+test "after a click on the story, the arrows still move the cursor" {
+  tab = start().tab
+  (width, height) = each((1280, 800), (568, 320))
+  tab.resize(width, height)
+  tab.click(css(".note"))
+  tab.press("right")
+  expect tab.texts(css("#cursor")) == ["The cat, in the Parlor, column 1, row 7"]
+}

@@ -7,7 +7,11 @@ import ./sound
 import ./wording
 
 pub view Story() {
-  <section class="story">
+  // In a small window this scrolls, and Tab stops here. The arrows are then its own.
+  <section
+    class="story"
+    on.keydown={if event.key.starts_with("Arrow") { event.stop_propagation() }}
+  >
     <p class="eyebrow">"House {game.level_index + 1} of {levels.all.size}"</p>
     <h2>{game.level.title}</h2>
     <p class="note">{game.level.note}</p>
