@@ -26,7 +26,7 @@ table ornament(room: Room) -> Str {
 // `angle` is the way that the room's gravity is drawn, which may be partway through a swing.
 pub fn draw(pen: Pen, plan: Plan, room: Room, angle: F64, clock: F64) {
   spots = plan.spots_of(:space(room))
-  heart = spots.max_by(spot => elbow_room(plan, spot)) else return
+  heart = spots.max_by(spot => elbow_room(plan, spot)) else panic("the house has this room")
   outline = squares(spots)
   fill(pen, color(room), outline)
   pen.save()

@@ -49,8 +49,9 @@ pub fn Camera.spot_at(self, x: F64, y: F64) -> Spot {
 // The top left and bottom right squares of the box around the rooms and stairs.
 pub fn corners(plan: Plan) -> (Point, Point) {
   spots = plan.indoors()
+  if spots.is_empty() { panic("a house has a room") }
   (xs, ys) = (spots.map(spot => spot.x), spots.map(spot => spot.y))
-  low = Spot { x: xs.min() else 0, y: ys.min() else 0 }
-  high = Spot { x: xs.max() else 0, y: ys.max() else 0 }
+  low = Spot { x: xs.min() else never, y: ys.min() else never }
+  high = Spot { x: xs.max() else never, y: ys.max() else never }
   (middle(low), middle(high))
 }

@@ -17,7 +17,7 @@ pub fn build(sketch: Str, gravity: [(Room, Direction)]) -> House {
     for x in 0..rooms.size {
       at = Spot { x, y }
       if rooms[x] != '#' { tiles[at] = tile_of(rooms[x]) }
-      if kind_of(contents[x]) is some(kind) { pieces.push(Piece { kind, at }) }
+      if kind_of(contents[x], rooms[x]) is some(kind) { pieces.push(Piece { kind, at }) }
     }
   }
 
@@ -38,10 +38,12 @@ fn tile_of(mark: u8) -> Tile {
   }
 }
 
-fn kind_of(mark: u8) -> Kind? {
+fn kind_of(mark: u8, floor: u8) -> Kind? {
   match mark {
     '@' => :basket
     'A'..='Z' => :block(mark)
-    else => none
+    '.' if floor is 'a'..='z' => none
+    '#' | '=' | '!' if mark == floor => none
+    else => panic("a square's mark is unknown, or its halves disagree")
   }
 }
