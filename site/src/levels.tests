@@ -54,3 +54,7 @@ test "Five Opinions has only one good first word, as its note says" {
   house = all[11].house()
   expect readable_lines(house).count(line => solve(play(house, line).fall.house) is not none) == 1
 }
+
+test "no two houses share a title, since that's what a score is saved under" {
+  expect Set.of(all.map(level => level.title)).size == all.size
+}
