@@ -6,9 +6,16 @@ A word puzzle in fourteen houses, whose rooms disagree about which way is down. 
     stet prove          # proves the rules
     stet test           # runs the tests, many of them in Chromium
 
-Drag along a word in any of four directions, or tap its first letter and then its last. While you hold one, dots show where the basket would go. Slide back to the first letter to cancel. On a keyboard, the arrows move, Space marks each end of a word, Escape cancels, Z undoes, R restarts and H gives a hint.
+Drag along a word in any of four directions, or tap its first letter and then its last. While you hold one, dots show where the basket would go. To cancel a drag, slide back to where it began. On a keyboard, the arrows move, Space marks each end of a word, Escape cancels, Z undoes, R restarts and H gives a hint. While the keyboard's cursor shows, a word follows it and not the mouse.
 
 The page is written in Stet, whose pages are experimental. It has only been tried in Chromium.
+
+## Questions for the owner
+
+1. **Should a half-played house be kept?** A reload, or opening another house, starts it again with no warning and no Undo. That loses seven words at most, and never a score. The page could save each house's words instead.
+2. **What should sliding back from a second tap do?** Tap S, hold the R of STAR and slide to S, and RATS is read. The page takes it for a new drag, so that a stray tap can't spoil one. It could cancel instead, but then a stray tap on S would stop RATS from being dragged.
+3. **Should the basket be caught circling?** The brief only says that of a block. The basket is too, in 291 of the 2,581 turns that a player can reach. Any other rule has to end the turn some other way, and could change the pars.
+4. **Should the word list be longer?** It refuses some real words that turn up in play, such as NUB and MODS. Adding them could change the pars.
 
 ## The rules
 
@@ -24,10 +31,15 @@ These hold for one turn, in any house:
 - No two pieces ever share a square, and none is ever inside a wall or a stair. Only the cat can be in the front door.
 - Each move is one square long, and goes the way of the room that it starts in.
 - A fall goes in beats, and a piece moves at most once in each. Of the pieces that are ready, the highest always moves next, and then the leftmost.
-- So no piece loses a square to one that comes later in that order, none waits over a square that stays empty, and no two pass through each other.
+- So no two pieces pass through each other. Unless it's been caught circling, none loses a square to one that comes later in that order, or waits over a square that it fits and that stays empty.
 - No piece moves on from its first repeated square, and no other piece is left in midair.
 - The frames that the page is given show the start and then each beat, follow the pieces' trails, and end at the final house. Pieces don't overlap in any of them.
 - Every turn ends, and none panics.
+
+These hold for choosing a word, unless the code panics:
+
+- Letting go of two or more blocks chooses just the line that's shown, and letting go chooses nothing otherwise.
+- If a line is shown from a tapped letter to the pointer, a press there takes hold of that same line.
 
 The claims are written with a few of the code's own definitions. Directions, reading order, the square below and which squares are solid each have a claim of their own, which spells them out. Reading a room's gravity has none, and is tested.
 
@@ -37,7 +49,8 @@ The claims are written with a few of the code's own definitions. Directions, rea
 - They say when a line is refused, but not which reason is given.
 - They end at the frames, and say nothing of what's drawn, or of how pieces slide from one frame to the next.
 - They don't cover the solver, so the hints and each house's par are only tested.
-- They don't cover the page, which chooses what to play and what to show.
+- They don't say which line is shown for a pointer, so that's only tested.
+- They don't cover the rest of the page, which chooses what to play and what to show.
 
 ### Tested
 
@@ -45,9 +58,9 @@ rules/model.tests is a slow, plain version of the game that shares no code with 
 
 They also go to every position that a player can reach in the fourteen houses. There the words and the falls are the model's, and a hint either starts a shortest way out or undoes just enough words. Every house starts at rest, and the model finds the par that it states.
 
-Replays are watched between their frames, for all of those turns and in random houses. No piece's square is ever shown over another's, or over a wall or a stair.
+For all of those turns, and in random houses, the replay is sampled 250 times a second. No piece's square is over another's, or over a wall or a stair. That leaves out the tilt of a moving piece, whose outline may brush its neighbor's.
 
-After each event of a page test, three claims in game.stet check that the words played are a chain of real turns, and that a selection or a hint lies on blocks. The page doesn't check those as it runs.
+After each event of a page test, four claims in game.stet check that the words played are a chain of real turns, that a selection or a hint lies on blocks, and that a marked word follows the cursor. The page doesn't check those as it runs.
 
 Dragging, tapping and keys, Undo, saved progress, the replay's timing and what's drawn have ordinary tests. So does the rule that the order in which pieces are listed changes nothing.
 
@@ -61,7 +74,7 @@ The tests check the Sound button, but nobody has listened to the sounds.
 - A full ring of pieces, each waiting for the next, stays where it is.
 - A word may cross a doorway, and may be part of a longer run of blocks.
 - The list has about 3,200 common words, most of them short. It isn't a whole dictionary, and you can search it under Rules.
-- Every house is open from the start. The browser keeps your fewest words for each, the house that's open and the sound setting. A reload starts that house again.
+- Every house is open from the start. The browser keeps your fewest words for each, the house that's open and the sound setting.
 
 ## The code
 
