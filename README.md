@@ -31,7 +31,7 @@ These hold for one turn, in any house:
 - No two pieces ever share a square, and none is ever inside a wall or a stair. Only the cat can be in the front door.
 - Each move is one square long, and goes the way of the room that it starts in.
 - A fall goes in beats, and a piece moves at most once in each. Of the pieces that are ready, the highest always moves next, and then the leftmost.
-- So no two pieces pass through each other. Unless it's been caught circling, none loses a square to one that comes later in that order, or waits over a square that it fits and that stays empty.
+- So no two pieces pass through each other. A piece that's free to fall never loses a square to one that comes later in that order, or waits over one that stays empty. It's free unless it's been caught circling, or rests on something solid.
 - No piece moves on from its first repeated square, and no other piece is left in midair.
 - The frames that the page is given show the start and then each beat, follow the pieces' trails, and end at the final house. Pieces don't overlap in any of them.
 - Every turn ends, and none panics.
@@ -39,7 +39,7 @@ These hold for one turn, in any house:
 These hold for choosing a word, unless the code panics:
 
 - Letting go of two or more blocks chooses just the line that's shown, and letting go chooses nothing otherwise.
-- If a line is shown from a tapped letter to the pointer, a press there takes hold of that same line.
+- If a line of two or more blocks is shown from a tapped letter to the pointer, a press there takes hold of that same line.
 
 The claims are written with a few of the code's own definitions. Directions, reading order, the square below and which squares are solid each have a claim of their own, which spells them out. Reading a room's gravity has none, and is tested.
 
