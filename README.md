@@ -6,18 +6,20 @@ A word puzzle in fourteen houses, whose rooms disagree about which way is down. 
     stet prove          # proves the rules
     stet test           # runs the tests, many of them in Chromium
 
-Drag along a word in any of four directions, or tap its first letter and then its last. While you hold one, dots show where the basket would go. To cancel a drag, slide back to where it began. On a keyboard, the arrows move, Space marks each end of a word, Escape cancels, Z undoes, R restarts and H gives a hint. While the keyboard's cursor shows, a word follows it and not the mouse.
+Drag along a word in any of four directions, or tap its first letter and then its last. While you hold one, dots show where the basket would go. To cancel a drag, slide back to where it began. Sliding back from a second tap is a new drag, so that a stray tap can't spoil one: tap S, hold the R of STAR and slide to S, and RATS is read. On a keyboard, the arrows move, Space marks each end of a word, Escape cancels, Z undoes, R restarts and H gives a hint. While the keyboard's cursor shows, a word follows it and not the mouse.
 
 The page is written in Stet, whose pages are experimental. It has only been tried in Chromium.
 
-## Questions for the owner
-
-1. **Should a half-played house be kept?** A reload, or opening another house, starts it again with no warning and no Undo. That loses seven words at most, and never a score. The page could save each house's words instead.
-2. **What should sliding back from a second tap do?** Tap S, hold the R of STAR and slide to S, and RATS is read. The page takes it for a new drag, so that a stray tap can't spoil one. It could cancel instead, but then a stray tap on S would stop RATS from being dragged.
-3. **Should the basket be caught circling?** The brief only says that of a block. The basket is too, in 291 of the 2,581 turns that a player can reach. Any other rule has to end the turn some other way, and could change the pars.
-4. **Should the word list be longer?** It refuses some real words that turn up in play, such as NUB and MODS. Adding them could change the pars.
-
 ## The rules
+
+### Half-played houses
+
+- Each house keeps the words that were read in it, and where. After a reload, or on coming back from another house, it stands as it was left, with those words listed. It's at rest, with no fall replayed and no sound.
+- A word is kept as soon as it's read, even if the page is closed during its fall.
+- Undo takes kept words back one at a time, down to the start. What Undo and Restart leave is what's kept. A Restart can't be undone after leaving the house or reloading.
+- Kept words count toward the score like any others.
+- A house that was left with the cat out opens at its start.
+- So does one whose kept words can't all be read there in order, or would get the cat out. That may happen when a house or the list changes, or the saved data is damaged. It costs and earns no score, and the other houses keep their words.
 
 ### Proved
 
@@ -73,8 +75,8 @@ The tests check the Sound button, but nobody has listened to the sounds.
 - Going back and forth between two rooms counts as circling. A caught piece is free again on the next turn.
 - A full ring of pieces, each waiting for the next, stays where it is.
 - A word may cross a doorway, and may be part of a longer run of blocks.
-- The list has about 3,200 common words, most of them short. It isn't a whole dictionary, and you can search it under Rules.
-- Every house is open from the start. The browser keeps your fewest words for each, the house that's open and the sound setting.
+- The list has about 3,200 common words, most of them short, such as NUB, MODS, PEE and POO. It isn't a whole dictionary, and you can search it under Rules.
+- Every house is open from the start. The browser keeps your fewest words and your half-played words for each, the house that's open and the sound setting.
 
 ## The code
 
