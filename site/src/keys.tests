@@ -168,3 +168,11 @@ test "after a click on the story, the arrows still move the cursor" {
   tab.press("right")
   expect tab.texts(css("#cursor")) == ["The cat, in the Parlor, column 1, row 7"]
 }
+
+test "after a win, Enter still goes on when an arrow has been pressed" {
+  player = start()
+  player.press("right right space right right space")
+  wait(4s)
+  player.press("right enter")
+  expect player.tab.texts(css("h2")) == ["Either Way"]
+}
