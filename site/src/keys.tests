@@ -176,3 +176,25 @@ test "after a win, Enter still goes on when an arrow has been pressed" {
   player.press("right enter")
   expect player.tab.texts(css("h2")) == ["Either Way"]
 }
+
+test "while the cat is out, no shortcut that leaves it out moves the focus, and Enter goes on" {
+  set_time_limit(5m)
+  (level, onward) = each((0, "Either Way"), (levels.all.size - 1, "Houses"))
+  player = start_at(level)
+  for line in solve(levels.all[level].house()) else [] {
+    player.hold((line.start.x, line.start.y), (line.end().x, line.end().y))
+    player.tab.pointer_up()
+  }
+
+  wait(6s)
+  for target in ["Rules", css(".onward")] {
+    player.tab.focus(target)
+    for command in commands.filter(it => it.id is not :take_back | :start_over) {
+      player.press(command.keys)
+      expect player.tab.is_focused(target)
+    }
+  }
+
+  player.press("enter")
+  expect player.tab.texts(css("h2")).last() == onward
+}
