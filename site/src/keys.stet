@@ -25,8 +25,9 @@ pub fn handle(event: KeyEvent) {
     :move(direction) => {
       game.move_cursor(direction)
 
-      // Otherwise Space would press whichever button was used last.
-      Window.focus("board")
+      // Otherwise Space would press whichever button was used last. Once the cat is out, there's
+      // nothing to press in the house.
+      if not game.is_won { Window.focus("board") }
     }
     :deselect => game.deselect()
     :take_back => game.take_back()
