@@ -58,3 +58,13 @@ test "a hint says how far to go back, and is dropped when the house changes" wit
   player.press("h")
   expect player.tab.is_disabled("Hint") and player.prompt() == "Out in 1 word, and still asleep."
 }
+
+test "holding H gives only the first letter, and a second press gives the word" with test_tabs {
+  player = start_at(2)
+  player.tab.key_down("h")
+  for _repeat in 0..3 { player.tab.key_repeat("h") }
+  expect player.prompt() == "Start at the green L. Ask again for the whole word."
+  player.tab.key_up("h")
+  player.press("h")
+  expect player.prompt() == "Read LEMON, going to the right."
+}
