@@ -1,5 +1,6 @@
 import test_tabs { wait }
 import ./helpers { start_at }
+import ./keys { commands }
 import ./levels
 import ./rules/agreement { Twins }
 import ./rules/sketch { build }
@@ -67,4 +68,25 @@ test "holding H gives only the first letter, and a second press gives the word" 
   player.tab.key_up("h")
   player.press("h")
   expect player.prompt() == "Read LEMON, going to the right."
+}
+
+test "a press is one hint, whichever key asks for it and however long it's held" with test_tabs {
+  set_time_limit(120s)
+  player = start_at(2)
+  shortcuts = commands.filter(command => command.id == :hint).map(command => "{command.keys}")
+  for key in shortcuts + ["enter", "space"] {
+    for repeats in [0, 1, 2, 7] {
+      player.press("r")
+      player.tab.focus("Hint")
+      for hint in [
+        "Start at the green L. Ask again for the whole word.",
+        "Read LEMON, going to the right.",
+      ] {
+        player.tab.key_down(key)
+        for _repeat in 0..repeats { player.tab.key_repeat(key) }
+        player.tab.key_up(key)
+        expect player.prompt() == hint
+      }
+    }
+  }
 }
