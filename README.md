@@ -6,7 +6,7 @@ A word puzzle in fourteen houses, whose rooms disagree about which way is down. 
     stet prove          # proves the rules
     stet test           # runs the tests, many of them in Chromium
 
-Drag along a word in any of four directions, or tap its first letter and then its last. While you hold one, dots show where the basket would go. To cancel a drag, slide back to where it began. Sliding back from a second tap is a new drag, so that a stray tap can't spoil one: tap S, hold the R of STAR and slide to S, and RATS is read. On a keyboard, the arrows move, Space marks each end of a word, Escape cancels, Z undoes, R restarts and H gives a hint. While the keyboard's cursor shows, a word follows it and not the mouse. While the cat is out, the arrows leave the focus alone, so that Enter goes on.
+Drag along a word in any of four directions, or tap its first letter and then its last. While you hold one, dots show where the basket would go. To cancel a drag, slide back to where it began. Sliding back from a second tap is a new drag, so that a stray tap can't spoil one: tap S, hold the R of STAR and slide to S, and RATS is read. On a keyboard, the arrows move, Space marks each end of a word, Escape cancels, Z undoes, R restarts and H gives one hint, however long it's held. While the keyboard's cursor shows, a word follows it and not the mouse. While the cat is out, the arrows leave the focus alone, so that Enter goes on.
 
 The page is written in Stet, whose pages are experimental. It has only been tried in Chromium.
 

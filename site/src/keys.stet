@@ -32,6 +32,8 @@ pub fn handle(event: KeyEvent) {
     :deselect => game.deselect()
     :take_back => game.take_back()
     :start_over => game.start_over()
-    :hint => game.ask_for_hint()
+
+    // Asking again gives the whole word, so a key that's held down asks only once.
+    :hint => if not event.repeat { game.ask_for_hint() }
   }
 }
