@@ -1,5 +1,7 @@
 import ./rules/agreement { Twins }
 import ./rules/falling { settle }
+import ./rules/grid { Line }
+import ./rules/helpers { at }
 import ./rules/solver { solve }
 import ./rules/turn { Turn, play, readable_lines }
 
@@ -57,4 +59,26 @@ test "Five Opinions has only one good first word, as its note says" {
 
 test "no two houses share a title, since that's what a score is saved under" {
   expect Set.of(all.map(level => level.title)).size == all.size
+}
+
+test "NUB, POO and PEE can be read at the start of a house" {
+  (number, word, x, y, direction, room) = each(
+    (11, "NUB", 2, 7, Direction.up, Room.parlor),
+    (6, "POO", 2, 6, Direction.right, Room.parlor),
+    (10, "PEE", 1, 3, Direction.right, Room.library),
+  )
+  turn = play(all[number - 1].house(), Line { start: at(x, y), direction, length: 3 })
+  expect turn.word == word and turn.room == room and turn.fall.house.gravity(room) == direction
+}
+
+test "MODS can be read in Five Opinions, after OPT, LAM and WAR" {
+  var house = all[11].house()
+  for (word, direction) in [("OPT", Direction.right), ("LAM", :left), ("WAR", :down)] {
+    turns = readable_lines(house).map(line => play(house, line))
+    found = turns.first_where(turn => turn.word == word and turn.line.direction == direction)
+    house = found?.fall.house else panic("{word} can't be read")
+  }
+
+  turn = play(house, Line { start: at(8, 7), direction: :up, length: 4 })
+  expect turn.word == "MODS" and turn.room == :parlor and turn.fall.house.gravity(:parlor) == :up
 }

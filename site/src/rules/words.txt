@@ -10,9 +10,9 @@ HEW HEX HEY HID HIM HIP HIS HIT HOB HOE HOG HOP HOT HOW HUB HUE HUG HUH HUM HUT 
 INK INN ION IRE IRK ITS IVY JAB JAM JAR JAW JAY JET JIG JOB JOG JOT JOY JUG JUT KEG KEN KEY KID KIN
 KIT KOI LAB LAD LAG LAM LAP LAW LAX LAY LEA LED LEE LEG LEI LET LID LIE LIP LIT LOB LOG LOO LOP LOT
 LOW LUG LYE MAD MAN MAP MAR MAT MAW MAX MAY MEN MET MEW MID MIX MOB MOD MOM MOO MOP MOW MUD MUG MUM
-NAB NAG NAP NAY NET NEW NIB NIL NIP NIT NOD NOR NOT NOW NUN NUT OAF OAK OAR OAT ODD ODE OFF OFT OHM
-OIL OLD ONE OPT ORB ORC ORE OUR OUT OWE OWL OWN PAD PAL PAN PAR PAT PAW PAY PEA PEG PEN PEP PER PET
-PEW PIE PIG PIN PIP PIT PLY POD POP POT PRO PRY PUB PUG PUN PUP PUT RAD RAG RAM RAN RAP RAT RAW RAY
+NAB NAG NAP NAY NET NEW NIB NIL NIP NIT NOD NOR NOT NOW NUB NUN NUT OAF OAK OAR OAT ODD ODE OFF OFT OHM
+OIL OLD ONE OPT ORB ORC ORE OUR OUT OWE OWL OWN PAD PAL PAN PAR PAT PAW PAY PEA PEE PEG PEN PEP PER PET
+PEW PIE PIG PIN PIP PIT PLY POD POO POP POT PRO PRY PUB PUG PUN PUP PUT RAD RAG RAM RAN RAP RAT RAW RAY
 RED REF REP REV RIB RID RIG RIM RIP ROB ROD ROE ROT ROW RUB RUE RUG RUM RUN RUT RYE SAC SAD SAG SAP
 SAT SAW SAY SEA SEE SET SEW SHE SHY SIN SIP SIR SIS SIT SIX SKI SKY SLY SOB SOD SON SOP SOW SOY SPA
 SPY STY SUB SUE SUM SUN SUP TAB TAD TAG TAN TAP TAR TAT TAX TEA TEE TEN THE THY TIC TIE TIN TIP TOE
@@ -71,7 +71,7 @@ LOST LOTS LOUD LOUT LOVE LOWS LUCK LUGS LULL LUMP LUNG LURE LURK LUSH LUTE LYNX 
 MAIL MAIM MAIN MAKE MALE MALL MALT MANE MANY MAPS MARE MARK MARS MART MASH MASK MASS MAST MATE MATH
 MATS MAUL MAWS MAZE MEAD MEAL MEAN MEAT MEEK MEET MELD MELT MEMO MEND MENU MEOW MERE MESA MESH MESS
 MEWS MICA MICE MILD MILE MILK MILL MIME MIND MINE MINI MINK MINT MIRE MISS MIST MITE MITT MOAN MOAT
-MOBS MOCK MODE MOLD MOLE MOLT MOMS MONK MOOD MOON MOOR MOOS MOOT MOPE MOPS MORE MOSS MOST MOTE MOTH
+MOBS MOCK MODE MODS MOLD MOLE MOLT MOMS MONK MOOD MOON MOOR MOOS MOOT MOPE MOPS MORE MOSS MOST MOTE MOTH
 MOVE MOWN MOWS MUCH MUCK MUGS MULE MULL MUMS MUSE MUSH MUSK MUST MUTE MUTT MYTH NABS NAGS NAIL NAME
 NAPE NAPS NAVE NAVY NEAP NEAR NEAT NECK NEED NEON NERD NEST NETS NEWS NEWT NEXT NIBS NICE NICK NIGH
 NINE NIPS NITS NODE NODS NONE NOOK NOON NOPE NORM NOSE NOSY NOTE NOUN NOVA NULL NUMB NUNS NUTS OAFS
