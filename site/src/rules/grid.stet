@@ -1,4 +1,5 @@
 // Squares, and the four directions between them. As on a screen, y grows downward.
+import json { Json }
 
 pub table Direction | dx: Int | dy: Int | arrow: Str {
   down              | 0       | 1       | "↓"
@@ -6,6 +7,7 @@ pub table Direction | dx: Int | dy: Int | arrow: Str {
   up                | 0       | -1      | "↑"
   right             | 1       | 0       | "→"
 }
+pub Direction is Json
 
 pub data Spot { x: Int, y: Int }
 
