@@ -1,18 +1,19 @@
 // The state of the game that's being played.
 import extra/undo { History }
 import ./hints { Hint }
-import ./levels
+import ./levels { Level }
 import ./picture/replay { Replay, duration, landings }
 import ./picture/space { corners, middle }
 import ./progress
 import ./rules/grid { Direction, Line, Spot }
+import ./rules/resuming { resume, words_of }
 import ./rules/turn as turns { Refusal, Turn, letters_on, play, readable_lines }
 import ./selection as selecting { Selection }
 import ./sound
 
 pub var level_index = progress.last_opened()
-pub var played: List<Turn> = []
-var history = History<List<Turn>>.new()
+pub var played = kept_turns(levels.all[@level_index])
+var history = history_of(@played)
 var selection = Selection.idle
 
 // The square that the keyboard is on. There's none until the keyboard is used.
@@ -128,6 +129,7 @@ fn read_line(line: Line) {
   @seconds = 0.0
   sound.word(turn)
   if @is_won { progress.record_win(@level, @played.size) }
+  keep_words()
 }
 
 pub fn ask_for_hint() {
@@ -139,22 +141,39 @@ pub fn ask_for_hint() {
 
 pub fn take_back() {
   tidy()
-  @history.undo(edit @played)
+  if @history.undo(edit @played) { keep_words() }
 }
 
 // Starting over can be undone too.
 pub fn start_over() {
   tidy()
+  if @played.is_empty() { return }
   @history.change(edit @played, it => it.clear())
+  keep_words()
 }
 
 pub fn open_level(index: Int) {
   tidy()
   @level_index = index
-  @played = []
+  @played = kept_turns(@level)
   @cursor = none
-  @history.clear()
+  @history = history_of(@played)
   progress.record_visit(@level)
+}
+
+// Call this only after a change, or a key that does nothing could erase another tab's words.
+fn keep_words() {
+  progress.record_words(@level, if @is_won { [] } else { words_of(@played) })
+}
+
+fn kept_turns(opened: Level) -> List<Turn> { resume(opened.house(), progress.kept_words(opened)) }
+
+// Undo takes these back one at a time, as if they had just been played.
+fn history_of(kept: [Turn]) -> History<List<Turn>> {
+  var steps = History<List<Turn>>.new()
+  for count in 0..kept.size { steps.record(kept[..count]) }
+
+  steps
 }
 
 // Forgets all that was only about the house as it stood.

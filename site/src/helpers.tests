@@ -21,6 +21,17 @@ pub fn looking_at(tab: BrowserTab, level: Int) -> Player {
   Player { tab, level, camera: Camera(levels.all[level].house().plan, box.width, box.height) }
 }
 
+pub fn Player.open_house(self, level: Int) -> Player {
+  @tab.click("Houses")
+  @tab.click(css(".street button", showing: "{level + 1}. {levels.all[level].title}"))
+  looking_at(@tab, level)
+}
+
+pub fn Player.reload(self) {
+  @tab.reload()
+  _ = looking_at(@tab, @level)
+}
+
 // The pixel of the canvas for a place in the house.
 pub fn Player.pixel(self, x: F64, y: F64) -> (F64, F64) {
   (@camera.left + x * @camera.scale, @camera.top + y * @camera.scale)

@@ -2,6 +2,7 @@
 import json { Json }
 import storage
 import ./levels { Level }
+import ./rules/resuming { KeptWord }
 
 data Progress { fewest_words: Map<Text, Int> = Map(), last_opened: Text = "" }
 Progress is Json
@@ -22,4 +23,29 @@ pub fn record_win(level: Level, words: Int) {
   @saved.change(
     it => it.fewest_words[level.title] = min(words, it.fewest_words.get(level.title) else words)
   )
+}
+
+data HalfPlayed { title: Text, words: List<KeptWord> }
+HalfPlayed is Json { is_saved = true }
+
+// These are saved apart from the scores, with a line for each house, so that damage to one house's
+// words loses nothing else.
+live half_played =
+  storage.slot("words", List<HalfPlayed>(), from_text: from_lines, to_text: to_lines)
+
+fn from_lines(text: Str) -> List<HalfPlayed>? {
+  text.lines().filter_map(line => json.try_decode<HalfPlayed>(line))
+}
+
+fn to_lines(houses: List<HalfPlayed>) -> Text { houses.map(house => json.encode(house)).join("\n") }
+
+pub fn kept_words(level: Level) -> List<KeptWord> {
+  @half_played.value.first_where(house => house.title == level.title)?.words else []
+}
+
+pub fn record_words(level: Level, words: [KeptWord]) {
+  @half_played.change(houses => {
+    houses.retain(house => house.title != level.title)
+    if not words.is_empty() { houses.push(HalfPlayed { title: level.title, words }) }
+  })
 }

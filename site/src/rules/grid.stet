@@ -7,6 +7,7 @@ pub table Direction | dx: Int | dy: Int | arrow: Str {
   up                | 0       | -1      | "↑"
   right             | 1       | 0       | "→"
 }
+
 pub Direction is Json
 
 pub data Spot { x: Int, y: Int }
