@@ -154,6 +154,7 @@ pub fn start_over() {
 
 pub fn open_level(index: Int) {
   tidy()
+  progress.catch_up()
   @level_index = index
   @played = kept_turns(@level)
   @cursor = none

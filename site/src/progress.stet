@@ -43,6 +43,9 @@ pub fn kept_words(level: Level) -> List<KeptWord> {
   @half_played.value.first_where(house => house.title == level.title)?.words else []
 }
 
+// A tab that was asleep hasn't heard what the others have saved.
+pub fn catch_up() { @half_played.read_again() }
+
 pub fn record_words(level: Level, words: [KeptWord]) {
   @half_played.change(houses => {
     houses.retain(house => house.title != level.title)

@@ -1,5 +1,9 @@
-import test_tabs { css, wait }
-import ./helpers { Player, start_at }
+import random
+import test_tabs { css, open_blank_tab, open_tab, wait }
+import ./helpers { Player, looking_at, start_at }
+import ./levels
+import ./rules/agreement { Twins, reading_of }
+import ./rules/grid { Line }
 
 with test_tabs
 
@@ -80,4 +84,152 @@ test "a house that's left with the cat out opens at its start, unless the win wa
   player.drag((7, 4), (7, 1))
   player = player.open_house(each(2, 3)).open_house(2)
   expect player.words_read().is_empty() and player.tab.is_disabled("Undo")
+}
+
+const lemon_kept = `{"title":"The Door in the Ceiling","words":[{"word":"LEMON","column":3,"row":2,"direction":"right"}]}`
+const tap_kept = `{"word":"TAP","column":6,"row":4,"direction":"down"}`
+const loops_kept = `{"word":"LOOPS","column":5,"row":6,"direction":"left"}`
+const too_kept = `{"word":"TOO","column":1,"row":4,"direction":"down"}`
+
+fn back_stairs_kept(words: [Str]) -> Text {
+  "\{\"title\":\"Back Stairs\",\"words\":[{words.join(",")}]}"
+}
+
+// Opens house 6 with this saved for it. House 3 has a best of 2, and LEMON.
+fn start_with(line: Str) -> Player {
+  tab = open_blank_tab()
+  tab.store(
+    :local,
+    "progress",
+    `{"fewest_words":{"The Door in the Ceiling":2},"last_opened":"Back Stairs"}`,
+  )
+  tab.store(:local, "words", "{line}\n{lemon_kept}")
+  tab.visit("/")
+  looking_at(tab, 5)
+}
+
+test "words that were saved open, and TOO is the way out from them" {
+  player = start_with(back_stairs_kept([tap_kept, loops_kept]))
+  expect player.words_read() == ["TAP ↓", "LOOPS ←"]
+  player.drag((1, 4), (1, 6))
+  expect player.prompt() == "Out in 3 words, and still asleep."
+  expect player.tab.stored(:local, "words") == lemon_kept
+}
+
+test "a house whose words are stale, damaged or a way out opens at its start, and no other does" {
+  set_time_limit(5m)
+  player = start_with(
+    each(
+      // LOOPS is on a wall, or far outside the house.
+      back_stairs_kept([tap_kept, loops_kept.replace("5", "0")]),
+      back_stairs_kept([tap_kept, loops_kept.replace("5", "{Int.min_value()}")]),
+      back_stairs_kept([tap_kept, loops_kept.replace("left", "sideways")]),
+      back_stairs_kept([tap_kept, loops_kept, too_kept]),
+      back_stairs_kept([tap_kept, loops_kept]).first_bytes(100),
+      "[".repeat(100_000),
+    )
+  )
+  expect player.words_read().is_empty() and player.tab.is_disabled("Undo")
+  expect player.compass() == "← Parlor, ↑ Library, ↓ Attic"
+  shown = standings(player)
+  expect shown[2] == "★ Out in 2" and shown[5] == "3 words"
+  read_tap(player)
+  player.reload()
+  expect player.words_read() == ["TAP ↓"]
+  expect player.open_house(2).words_read() == ["LEMON →"]
+}
+
+test "what was saved before words were kept still opens" {
+  tab = open_blank_tab()
+  tab.store(:local, "progress", `{"fewest_words":{"Catnap":1},"last_opened":"Back Stairs"}`)
+  tab.store(:local, "sound", "false")
+  tab.visit("/")
+  player = looking_at(tab, 5)
+  read_tap(player)
+  player.reload()
+  expect player.words_read() == ["TAP ↓"] and standings(player)[0] == "★ Out in 1"
+  expect tab.attribute("Sound", "aria-pressed") == "false"
+}
+
+test "two tabs keep each other's words, and a key that does nothing erases none" {
+  set_time_limit(120s)
+  first = start_at(5)
+  second = looking_at(open_tab("/"), 5)
+  read_tap(second)
+  first.press("z r")
+  ceiling = first.open_house(2)
+  read_lemon(ceiling)
+  read_loops(second)
+  expect ceiling.open_house(5).words_read() == ["TAP ↓", "LOOPS ←"]
+  expect second.open_house(2).words_read() == ["LEMON →"]
+}
+
+test "a house opens with words that another tab saved while this one was asleep" {
+  player = start_at(5)
+  player.tab.store(:local, "words", lemon_kept, is_heard: false)
+  expect player.open_house(2).words_read() == ["LEMON →"]
+}
+
+test "if the device is full, the page says so, and keeps the words until it's closed" {
+  set_time_limit(120s)
+  var player = start_at(5)
+  player.tab.set_storage_full(true)
+  read_tap(player)
+  expect player.tab.is_visible("Your changes couldn't be saved on this device.")
+  player.tab.click("Dismiss")
+  player = player.open_house(2)
+  read_lemon(player)
+  expect player.open_house(5).words_read() == ["TAP ↓"]
+}
+
+// The model's house after these lines, and the words as the page should list them.
+fn after_reading(level: Int, lines: [Line]) -> (Twins, List<Text>) {
+  var now = Twins(levels.all[level].sketch, levels.all[level].gravity), listed = List<Text>()
+  for line in lines {
+    listed.push("{now.model.letters(reading_of(line)) else "?"} {line.direction.arrow}")
+    now = now.after(line)
+  }
+
+  (now, listed)
+}
+
+test "through any mix of words, Undo, Restart, reloads and visits, a house is as it was left" {
+  set_time_limit(5m)
+  var rng = random.new(each(1, 2)), player = start_at(5), comebacks = 0
+  var games = List.filled(levels.all.size, List<Line>()), undoable = List<List<Line>>()
+  for _step in 0..30 {
+    level = player.level
+    now = after_reading(level, games[level]).0
+    match rng.below(8) {
+      0 => {
+        player.press("z")
+        if undoable.pop() is some(earlier) { games[level] = earlier }
+      }
+      1 => {
+        player.press("r")
+        if not games[level].is_empty() { undoable.push(replace(edit games[level], [])) }
+      }
+      2 | 3 => {
+        if now.model.is_won() { games[level] = [] }
+        if rng.chance(0.5) { player.reload() } else { player = player.open_house(11 - level) }
+        kept = games[player.level]
+        undoable = List.filled_by(kept.size, count => kept[..count])
+        if not kept.is_empty() { comebacks += 1 }
+      }
+      else => if not now.model.is_won() and rng.choice(now.words()) is some(line) {
+        player.hold((line.start.x, line.start.y), (line.end().x, line.end().y))
+        player.tab.pointer_up()
+        undoable.push(games[level])
+        games[level].push(line)
+      }
+    }
+
+    (expected, listed) = after_reading(player.level, games[player.level])
+    rooms = expected.house.plan.rooms()
+    expect player.words_read() == listed and player.tab.is_disabled("Undo") == undoable.is_empty()
+    expect player.compass()
+      == rooms.map(room => "{expected.house.gravity(room).arrow} {room.title}").join(", ")
+  }
+
+  expect comebacks >= 3
 }
