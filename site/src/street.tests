@@ -53,3 +53,10 @@ test "picking the house that's half played keeps its words" {
   player.tab.click(css(".street button", showing: "The Door in the Ceiling"))
   expect player.words_read() == ["LEMON →"]
 }
+
+test "a score that's been damaged to nothing doesn't mark a house as solved" {
+  player = start()
+  player.tab.store(:local, "progress", `{"fewest_words":{"Catnap":0}}`)
+  player.tab.click("Houses")
+  expect player.tab.texts(css(".street small"))[0] == "1 word"
+}
