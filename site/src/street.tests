@@ -1,5 +1,7 @@
+import json
 import test_tabs { css, open_blank_tab, open_tab }
 import ./helpers { start, start_at }
+import ./levels
 
 with test_tabs
 
@@ -59,4 +61,22 @@ test "a score that's been damaged to nothing doesn't mark a house as solved" {
   player.tab.store(:local, "progress", `{"fewest_words":{"Catnap":0}}`)
   player.tab.click("Houses")
   expect player.tab.texts(css(".street small"))[0] == "1 word"
+}
+
+test "no house shows a score that it can't be done in, and a real win replaces one" {
+  set_time_limit(120s)
+  player = start()
+  for over_par in [1, 0, -9, -1] {
+    scores = Map.of(levels.all, level => (level.title, level.par + over_par))
+    player.tab.store(:local, "progress", "\{\"fewest_words\":{json.encode(scores)}}")
+    player.tab.click("Houses")
+    solved = if over_par < 0 { 0 } else { levels.all.size }
+    expect player.tab.count(css(".street small"), showing: "Out in") == solved
+    expect player.tab.has_text(css("dialog"), "You've solved {solved} of")
+    player.tab.click("Close")
+  }
+
+  player.drag((2, 7), (4, 7))
+  player.tab.click("Houses")
+  expect player.tab.texts(css(".street small"))[..2] == ["★ Out in 1", "1 word"]
 }
