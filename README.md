@@ -77,6 +77,7 @@ The tests check the Sound button, but nobody has listened to the sounds.
 - A word may cross a doorway, and may be part of a longer run of blocks.
 - The list has about 3,200 common words, most of them short, such as NUB, MODS, PEE and POO. It isn't a whole dictionary, and you can search it under Rules.
 - Every house is open from the start. The browser keeps your fewest words and your half-played words for each, the house that's open and the sound setting.
+- A saved score that's under the house's par can't have been earned there, and is ignored. One that's been changed to another possible score can't be told from a real one.
 
 ## The code
 

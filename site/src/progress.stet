@@ -11,7 +11,13 @@ live saved = storage.slot("progress", Progress {})
 
 pub live solved_count = levels.all.count(level => best(level) is not none)
 
-pub fn best(level: Level) -> Int? { @saved.value.fewest_words.get(level.title) }
+pub fn best(level: Level) -> Int? { @saved.value.best(level) }
+
+// Nobody can beat the par, so a score that does is stale or damaged.
+fn Progress.best(self, level: Level) -> Int? {
+  words = try @fewest_words.get(level.title)
+  if words >= level.par { words } else { none }
+}
 
 pub fn last_opened() -> Int {
   levels.all.find_where(level => level.title == @saved.value.last_opened) else 0
@@ -20,9 +26,7 @@ pub fn last_opened() -> Int {
 pub fn record_visit(level: Level) { @saved.change(it => it.last_opened = level.title) }
 
 pub fn record_win(level: Level, words: Int) {
-  @saved.change(
-    it => it.fewest_words[level.title] = min(words, it.fewest_words.get(level.title) else words)
-  )
+  @saved.change(it => it.fewest_words[level.title] = min(words, it.best(level) else words))
 }
 
 data HalfPlayed { title: Text, words: List<KeptWord> }
