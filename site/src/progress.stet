@@ -37,8 +37,13 @@ HalfPlayed is Json { is_saved = true }
 live half_played =
   storage.slot("words", List<HalfPlayed>(), from_text: from_lines, to_text: to_lines)
 
+// A line that can't be read is slow to refuse, so this tries only one for each house.
 fn from_lines(text: Str) -> List<HalfPlayed>? {
-  text.lines().filter_map(line => json.try_decode<HalfPlayed>(line))
+  lines = text.lines()
+  levels.all.filter_map(level => {
+    title = json.quote(level.title)
+    json.try_decode<HalfPlayed>(try lines.first_where(line => line.contains(title)))
+  })
 }
 
 fn to_lines(houses: List<HalfPlayed>) -> Text { houses.map(house => json.encode(house)).join("\n") }

@@ -127,6 +127,7 @@ test "a house whose words are stale, damaged or a way out opens at its start, an
       back_stairs_kept([tap_kept, loops_kept, too_kept]),
       back_stairs_kept([tap_kept, loops_kept]).first_bytes(100),
       "[".repeat(100_000),
+      "x\n".repeat(1_000_000),
     )
   )
   expect player.words_read().is_empty() and player.tab.is_disabled("Undo")
