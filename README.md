@@ -20,6 +20,7 @@ The page is written in Stet, whose pages are experimental. It has only been trie
 - Kept words count toward the score like any others.
 - A house that was left with the cat out opens at its start.
 - So does one whose kept words can't all be read there in order, or would get the cat out. That may happen when a house or the list changes, or the saved data is damaged. It costs and earns no score, and the other houses keep their words.
+- If two tabs play the same house, the one that changed it last has its words kept. If the browser can't save, the page says so, and keeps the words until it's closed.
 
 ### Proved
 
@@ -43,6 +44,12 @@ These hold for choosing a word, unless the code panics:
 - Letting go of two or more blocks chooses just the line that's shown, and letting go chooses nothing otherwise.
 - If a line of two or more blocks is shown from a tapped letter to the pointer, a press there takes hold of that same line.
 
+These hold for working out a house from its kept words, whatever they are:
+
+- The result is what reading those same words, in the same places and order, gives from the house's start, or else it's the start.
+- The words of a real game that left the cat in always give that whole game back.
+- None of those words gets the cat out, and working it out always ends and never panics.
+
 The claims are written with a few of the code's own definitions. Directions, reading order, the square below and which squares are solid each have a claim of their own, which spells them out. Reading a room's gravity has none, and is tested.
 
 ### Where the proofs stop
@@ -52,6 +59,7 @@ The claims are written with a few of the code's own definitions. Directions, rea
 - They end at the frames, and say nothing of what's drawn, or of how pieces slide from one frame to the next.
 - They don't cover the solver, so the hints and each house's par are only tested.
 - They don't say which line is shown for a pointer, so that's only tested.
+- They begin with a list of kept words. Saving that, reading it back for the right house, and the scores are only tested.
 - They don't cover the rest of the page, which chooses what to play and what to show.
 
 ### Tested
@@ -63,6 +71,8 @@ They also go to every position that a player can reach in the fourteen houses. T
 For all of those turns, and in random houses, the replay is sampled 250 times a second. No piece's square is over another's, or over a wall or a stair. That leaves out the tilt of a moving piece, whose outline may brush its neighbor's.
 
 After each event of a page test, four claims in game.stet check that the words played are a chain of real turns, that a selection or a hint lies on blocks, and that a marked word follows the cursor. The page doesn't check those as it runs.
+
+Kept words are compared with the model in random houses, with and without damage. In the page they're tried through random mixes of words, Undo, Restart, reloads and visits, and with damaged text, two tabs and a full device.
 
 Dragging, tapping and keys, Undo, saved progress, the replay's timing and what's drawn have ordinary tests. So does the rule that the order in which pieces are listed changes nothing.
 
@@ -76,12 +86,12 @@ The tests check the Sound button, but nobody has listened to the sounds.
 - A full ring of pieces, each waiting for the next, stays where it is.
 - A word may cross a doorway, and may be part of a longer run of blocks.
 - The list has about 3,200 common words, most of them short, such as NUB, MODS, PEE and POO. It isn't a whole dictionary, and you can search it under Rules.
-- Every house is open from the start. The browser keeps your fewest words and your half-played words for each, the house that's open and the sound setting.
+- Every house is open from the start. The browser keeps your fewest words for each, the half-played houses, the house that's open and the sound setting. A browser that's killed can lose its last minute of those.
 - A saved score that's under the house's par can't have been earned there, and is ignored. One that's been changed to another possible score can't be told from a real one.
 
 ## The code
 
-In site/src, rules/ has the game and its claims, with rules/beats.stet saying what a fall has to look like. picture/ draws the canvas, and levels.stet has the houses. game.stet holds the state, and app.stet puts the views together. The floor plans were drawn by hand, and most of the letters were placed by a search that isn't part of this project. If you add a word or change a house, levels.tests checks the houses again. proofs/ keeps the proofs that took a long search.
+In site/src, rules/ has the game and its claims, with rules/beats.stet saying what a fall has to look like. picture/ draws the canvas, and levels.stet has the houses. game.stet holds the state, progress.stet saves it, and app.stet puts the views together. The floor plans were drawn by hand, and most of the letters were placed by a search that isn't part of this project. If you add a word or change a house, levels.tests checks the houses again. proofs/ keeps the proofs that took a long search.
 
 The page uses Stet's look, icons, dialog, shortcuts and extra/undo. It leaves out:
 
