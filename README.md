@@ -1,6 +1,6 @@
 # Down Is Where You Read
 
-A word puzzle in fourteen houses, whose rooms disagree about which way is down. Read a word and it vanishes, and its room then falls the way that you read. Get the sleeping cat's basket out of the front door.
+A word puzzle in fourteen houses and a year's worth of new ones, whose rooms disagree about which way is down. Read a word and it vanishes, and its room then falls the way that you read. Get the sleeping cat's basket out of the front door.
 
     stet run --watch    # serves the page at http://127.0.0.1:8080
     stet prove          # proves the rules
@@ -11,6 +11,24 @@ Drag along a word in any of four directions, or tap its first letter and then it
 The page is written in Stet, whose pages are experimental. It has only been tried in Chromium.
 
 ## The rules
+
+### New houses
+
+There are 365 each of cottages, villas and mansions, with 3, 4 and 5 rooms, and pars of 3, 4 and 5. A size and a number are the same house for everyone, always.
+
+- Each has one basket, one front door and some stairs. Each room is in one piece, and doorways join them all. With its walls, it's at most 12 squares wide and 11 high.
+- It starts at rest, with the cat inside, and with rooms that don't all fall the same way. Its par is the fewest words that get the cat out, and some first word leaves no way out.
+- The way out that Hint gives changes the gravity of at least two rooms, and uses a word that can't be read anywhere at the start.
+- No two have the same floor plan. Among the first hundred of a size, no word is in more than fifteen of Hint's ways out.
+- It plays as any house does, and shows your best. "Next house" opens the next number, and 365 ends as house 14 does.
+- Houses says how many of each size are solved, and how many have a star. A size's button opens its lowest unsolved number, and is disabled once there's none. Its field takes the digits of a number from 1 to 365, with any spaces around them or zeros in front.
+- Houses lists the half-played new houses, and marks those of the fourteen. A house counts as half played if it would open with words listed.
+
+### Links
+
+- The address names the open house, as `?house=villa-12` or `?house=6`, and adds nothing to the browser's history. Share copies it, or shows it if the browser refuses. It holds nothing else.
+- A link opens its house with the visitor's own words, and that's then the last house opened. Capitals don't matter.
+- An address without a house opens the last one opened. So does one whose house doesn't exist, such as a bare `?house=`, and the page says so until you do something in the house.
 
 ### Half-played houses
 
