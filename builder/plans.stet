@@ -1,5 +1,5 @@
 // Draws floor plans. An outline is cut into rooms by floors, walls and flights of stairs, and then
-// doorways are knocked through those.
+// doorways are knocked through those. The front door comes later, wherever the cat ends up.
 import random { Rng }
 import /site/src/rules/grid { Direction, Spot }
 import /site/src/rules/plan { Plan, Room, Tile }
@@ -35,7 +35,6 @@ fn draft(edit rng: Rng, room_count: Int) -> Plan? {
   name_rooms(edit rng, edit tiles, areas)
   open_doorways(edit rng, edit tiles)
   add_corner_stairs(edit rng, edit tiles)
-  add_front_door(edit rng, edit tiles, width, height)
   plan = Plan { tiles: tiles.filter((_, tile) => tile != :wall) }
   if is_sound(plan) { plan } else { none }
 }
@@ -118,18 +117,17 @@ fn add_corner_stairs(edit rng: Rng, edit tiles: Tiles) {
   }
 }
 
-fn add_front_door(edit rng: Rng, edit tiles: Tiles, width: Int, height: Int) {
-  way = rng.choice([Direction.down, :down, :down, :left, :right, :up]) else never
-  doors = tiles
-    .filter((_, tile) => tile is :space(_))
-    .map((spot, _) => spot.toward(way))
-    .filter(spot => not (1 <= spot.x <= width and 1 <= spot.y <= height))
-  if rng.choice(doors) is some(door) { tiles[door] = :front_door }
+// A front door has to be in one of the four outermost walls, so that it's clear of the rest.
+pub fn is_outermost(plan: Plan, spot: Spot) -> Bool {
+  Direction.all.any(
+    way => plan.tiles.all(
+      (inner, _) => (spot.x - inner.x) * way.dx + (spot.y - inner.y) * way.dy > 0
+    )
+  )
 }
 
 fn is_sound(plan: Plan) -> Bool {
-  plan.spots_of(:front_door).size == 1
-    and plan.spots_of(:stair).size >= fewest_stairs
+  plan.spots_of(:stair).size >= fewest_stairs
     and plan.rooms().all(room => is_roomy(plan.spots_of(:space(room))))
     and is_one_piece(plan.tiles.keys().filter(spot => plan.room_at(spot) is not none))
 }

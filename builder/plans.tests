@@ -1,14 +1,18 @@
 import random
+import /site/src/rules/sketch { build }
 
-test "a plan has its rooms, and fits in 12 by 11 with its walls and its door" (seed: Int) {
+test "a plan has its rooms, and fits in 12 by 11 with its walls" (seed: Int) {
   var rng = random.new(seed)
   room_count = each(3, 4, 5)
   plan = draw(edit rng, room_count)
   expect plan.rooms().size == room_count
   expect plan.indoors().all(spot => 1 <= spot.x <= 10 and 1 <= spot.y <= 9)
-  [door] = plan.spots_of(:front_door) else panic("a house has one front door")
-  expect Direction.all.count(way => plan.tile(door.toward(way)) != :wall) == 1
-  expect plan.room_at(door.toward(plan.outward(door), steps: -1)) is not none
+}
+
+test "a front door can go in an outermost wall, but not in a setback" {
+  plan = build("###.. ###pp\n..... ppppp", []).plan
+  expect is_outermost(plan, each(Spot { x: 3, y: -1 }, Spot { x: -1, y: 1 }, Spot { x: 0, y: 2 }))
+  expect not is_outermost(plan, Spot { x: 2, y: 0 })
 }
 
 test "squares that only meet at a corner aren't one piece, and a corridor isn't a room" {
