@@ -25,6 +25,8 @@ pub fn furnish(edit rng: Rng, plan: Plan, par: Int) -> House? {
       door = game.house.below(cat_in(game.house)) else continue
       if not is_outermost(plan, door) or not is_varied(blank, game.way) { continue }
       var finished = copy plan
+
+      // allow(slow-guard): a plan is small, and few games get this far.
       finished.tiles[door] = :front_door
       for _wording in 0..6 {
         house = write_words(edit rng, finished, blank, game.way)
@@ -120,7 +122,9 @@ fn write_words(edit rng: Rng, plan: Plan, blank: House, way: [Turn]) -> House {
 
   var written = House(plan)
   for room in plan.rooms() { written.swing(room, blank.gravity(room)) }
-  for piece in blank.pieces {
+
+  // A sketch lists pieces in this order, and a hint goes by it to choose between equal ways out.
+  for piece in blank.pieces.sorted_by(it => (it.at.y, it.at.x)) {
     kind: Kind = match piece.kind {
       :basket => :basket
       :block(number) =>

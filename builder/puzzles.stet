@@ -1,9 +1,9 @@
 // Judges whether a house is worth playing, by the game's own rules and solver.
 import /site/src/rules/falling { settle }
-import /site/src/rules/grid { Line }
+import /site/src/rules/grid { Direction, Line }
 import /site/src/rules/house { House }
 import /site/src/rules/solver { solve }
-import /site/src/rules/turn { Turn, play, readable_lines }
+import /site/src/rules/turn { Turn, letters_on, play, readable_lines }
 
 // A hint may have to try every game, so this keeps it quick. Five Opinions has about 1,900.
 const most_games = 400
@@ -22,6 +22,7 @@ pub fn is_puzzle(house: House, par: Int) -> Bool {
     and is_varied(house, way)
     and way.any(step => firsts.all(first => first.word != step.word))
     and 2 * firsts.count(first => solve(first.fall.house) is none) >= firsts.size
+    and ([house] + way.map(step => step.fall.house)).all(it => is_polite(it))
 }
 
 // Nothing is about to fall, the cat is inside, and the rooms disagree.
@@ -37,6 +38,19 @@ pub fn is_varied(start: House, way: [Turn]) -> Bool {
   swings = way.filter(step => step.line.direction != start.gravity(step.room))
   rides = way.count(step => not step.fall.trails[step.fall.house.basket_index()].is_empty())
   Set.of(swings.map(step => step.room)).size >= 2 and 2 * rides >= way.size
+}
+
+// Blocks mustn't happen to spell these. They're written backward, since every direction is tried.
+const unwelcome =
+  "GAF GGIN KKK PAJ NOOC CIPS EKIK IZAN EPAR CUF KUF TNUC TIHS TULS TAWT MUC KCID KCOC"
+
+fn is_polite(house: House) -> Bool {
+  not house.pieces.any(
+    piece => Direction.all.any(direction => unwelcome.words().list().any(word => {
+      letters = letters_on(house, Line { start: piece.at, direction, length: word.size })
+      letters?.utf8_lossy() == word
+    }))
+  )
 }
 
 // The turns of a player who follows every hint. There are none if there's no way out.

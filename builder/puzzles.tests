@@ -23,3 +23,8 @@ test "reading a room's own way doesn't count as turning it" {
   way = hinted_way(start)
   expect way.size == 2 and is_varied(start, way) == (start.gravity(:kitchen) == :up)
 }
+
+test "blocks that spell something unwelcome, either way round, aren't polite" {
+  expect not is_polite(build("A{each("KUF", "FUK")}@ ppppp", []))
+  expect is_polite(build("AKU@F ppppp", []))
+}
