@@ -1,0 +1,52 @@
+// Every house that can be opened: the original fourteen, and the new ones by size and number.
+import ./levels { Level }
+import ./rules/packing { unpack }
+
+pub table HouseSize | title: Str | rooms: Int | par: Int {
+  cottage           | "Cottage"  | 3          | 3
+  villa             | "Villa"    | 4          | 4
+  mansion           | "Mansion"  | 5          | 5
+}
+
+pub const last_number = 365
+pub type Number = Int where 1 <= it <= last_number
+pub type Index = Int where 0 <= it < levels.all.size
+pub type HouseId = original(Index) | new(HouseSize, Number)
+
+// Line 12 is house 12. People have scores and links for these, so a line mustn't change or move.
+const cottages: Str = embed "houses/cottages.txt"
+const villas: Str = embed "houses/villas.txt"
+const mansions: Str = embed "houses/mansions.txt"
+
+table packed(size: HouseSize) -> Str {
+  :cottage => cottages
+  :villa   => villas
+  :mansion => mansions
+}
+
+pub fn HouseSize.houses(self) -> List<HouseId> {
+  List.filled_by(last_number, i => HouseId.new(self, i + 1))
+}
+
+pub fn HouseId.level(self) -> Level {
+  match self {
+    :original(index) => levels.all[index]
+    :new(size, number) => {
+      house = unpack(packed(size).lines()[number - 1])
+      Level {
+        title: @title(),
+        note: "Get the cat to the red door.",
+        par: size.par,
+        gravity: house.gravity,
+        sketch: house.sketch,
+      }
+    }
+  }
+}
+
+pub fn HouseId.title(self) -> Text {
+  match self {
+    :original(index) => levels.all[index].title
+    :new(size, number) => "{size.title} {number}"
+  }
+}
