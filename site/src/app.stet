@@ -1,4 +1,5 @@
 import ./board { Board }
+import ./catalog { HouseId }
 import ./game
 import ./help { Help }
 import ./keys
@@ -31,8 +32,8 @@ view Page() {
   </main>
 }
 
-fn choose_level(index: Int) {
+fn choose_level(id: HouseId) {
   // Picking the house that's already open is a way to close the list, and shouldn't lose any work.
-  if index != game.level_index or game.is_won { game.open_level(index) }
+  if id != game.house_id or game.is_won { game.open_level(id) }
   @topic = none
 }

@@ -24,9 +24,15 @@ table packed(size: HouseSize) -> Str {
   :mansion => mansions
 }
 
+pub const originals: List<HouseId> = List.filled_by(levels.all.size, i => HouseId.original(i))
+
 pub fn HouseSize.houses(self) -> List<HouseId> {
   List.filled_by(last_number, i => HouseId.new(self, i + 1))
 }
+
+// What's saved goes by title.
+pub const by_title: Map<Text, HouseId> =
+  Map.of(originals + HouseSize.all.flat_map(size => size.houses()), id => (id.title(), id))
 
 pub fn HouseId.level(self) -> Level {
   match self {
@@ -48,5 +54,20 @@ pub fn HouseId.title(self) -> Text {
   match self {
     :original(index) => levels.all[index].title
     :new(size, number) => "{size.title} {number}"
+  }
+}
+
+pub fn HouseId.par(self) -> Int {
+  match self {
+    :original(index) => levels.all[index].par
+    :new(size, _) => size.par
+  }
+}
+
+// There's none after house 14, or after number 365.
+pub fn HouseId.next(self) -> HouseId? {
+  match self {
+    :original(index) => :original(try Index.of(index + 1))
+    :new(size, number) => :new(size, try Number.of(number + 1))
   }
 }

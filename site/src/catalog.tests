@@ -65,6 +65,17 @@ test "there are 365 cottages, villas and mansions, with as many rooms as their p
   expect HouseId.new(:villa, 12).level().title == "Villa 12"
 }
 
+test "no two houses, new or old, share a title, since that's what is saved" {
+  expect by_title.size == 14 + 3 * 365
+}
+
+test HouseId.next {
+  :original(0)      => :original(1)
+  :original(13)     => none
+  :new(:villa, 364) => :new(:villa, 365)
+  :new(:villa, 365) => none
+}
+
 test "a new house has a basket, a door, stairs and whole rooms that are joined, in 12 by 11" {
   set_time_limit(5m)
   (size, twins) = each_house()

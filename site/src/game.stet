@@ -1,7 +1,7 @@
 // The state of the game that's being played.
 import extra/undo { History }
+import ./catalog { HouseId }
 import ./hints { Hint }
-import ./levels { Level }
 import ./picture/replay { Replay, duration, landings }
 import ./picture/space { corners, middle }
 import ./progress
@@ -11,8 +11,8 @@ import ./rules/turn as turns { Refusal, Turn, letters_on, play, readable_lines }
 import ./selection as selecting { Selection }
 import ./sound
 
-pub var level_index = progress.last_opened()
-pub var played = kept_turns(levels.all[@level_index])
+pub var house_id = progress.last_opened()
+pub var played = kept_turns(@house_id)
 var history = history_of(@played)
 var selection = Selection.idle
 
@@ -28,7 +28,7 @@ pub var hint: Hint? = none
 var seconds = long_ago
 const long_ago = 60.0
 
-pub live level = levels.all[@level_index]
+pub live level = @house_id.level()
 live first_house = @level.house()
 pub live house = @played.last()?.fall.house else @first_house
 pub live is_won = @house.is_cat_out()
@@ -128,7 +128,7 @@ fn read_line(line: Line) {
   @history.change(edit @played, it => it.push(turn))
   @seconds = 0.0
   sound.word(turn)
-  if @is_won { progress.record_win(@level, @played.size) }
+  if @is_won { progress.record_win(@house_id, @played.size) }
   keep_words()
 }
 
@@ -152,22 +152,22 @@ pub fn start_over() {
   keep_words()
 }
 
-pub fn open_level(index: Int) {
+pub fn open_level(id: HouseId) {
   tidy()
   progress.catch_up()
-  @level_index = index
-  @played = kept_turns(@level)
+  @house_id = id
+  @played = kept_turns(id)
   @cursor = none
   @history = history_of(@played)
-  progress.record_visit(@level)
+  progress.record_visit(id)
 }
 
 // Call this only after a change, or a key that does nothing could erase another tab's words.
 fn keep_words() {
-  progress.record_words(@level, if @is_won { [] } else { words_of(@played) })
+  progress.record_words(@house_id, if @is_won { [] } else { words_of(@played) })
 }
 
-fn kept_turns(opened: Level) -> List<Turn> { resume(opened.house(), progress.kept_words(opened)) }
+fn kept_turns(id: HouseId) -> List<Turn> { resume(id.level().house(), progress.kept_words(id)) }
 
 // Undo takes these back one at a time, as if they had just been played.
 fn history_of(kept: [Turn]) -> History<List<Turn>> {

@@ -1,24 +1,33 @@
 import test_tabs { BrowserTab, TestColor, css, open_blank_tab, open_tab, wait }
+import ./catalog { HouseId }
 import ./levels
 import ./picture/space { Camera }
+import ./rules/grid { Line }
+import ./rules/solver { solve }
+import ./rules/turn { play }
+import ./wording
 
-// A tab, the index of the level that it's showing, and where that level's squares are.
-pub data Player { tab: BrowserTab, level: Int, camera: Camera }
+// A tab, the house that it's showing, and where that house's squares are.
+pub data Player { tab: BrowserTab, id: HouseId, camera: Camera }
 
 pub fn start() -> Player { looking_at(open_tab("/"), 0) }
 
-pub fn start_at(level: Int) -> Player {
+pub fn start_at(level: Int) -> Player { start_in(:original(level)) }
+
+pub fn start_in(id: HouseId) -> Player {
   tab = open_blank_tab()
-  tab.store(:local, "progress", "\{\"last_opened\":\"{levels.all[level].title}\"}")
+  tab.store(:local, "progress", "\{\"last_opened\":\"{id.title()}\"}")
   tab.visit("/")
-  looking_at(tab, level)
+  looking_into(tab, id)
 }
 
-pub fn looking_at(tab: BrowserTab, level: Int) -> Player {
+pub fn looking_at(tab: BrowserTab, level: Int) -> Player { looking_into(tab, :original(level)) }
+
+pub fn looking_into(tab: BrowserTab, id: HouseId) -> Player {
   tab.set_frame_rate(3)
   wait(700ms)
   box = tab.bounding_box(css("canvas"))
-  Player { tab, level, camera: Camera(levels.all[level].house().plan, box.width, box.height) }
+  Player { tab, id, camera: Camera(id.level().house().plan, box.width, box.height) }
 }
 
 pub fn Player.open_house(self, level: Int) -> Player {
@@ -29,7 +38,7 @@ pub fn Player.open_house(self, level: Int) -> Player {
 
 pub fn Player.reload(self) {
   @tab.reload()
-  _ = looking_at(@tab, @level)
+  _ = looking_into(@tab, @id)
 }
 
 // The pixel of the canvas for a place in the house.
@@ -45,7 +54,7 @@ pub fn Player.color(self, x: F64, y: F64) -> TestColor {
 // Reads a row of squares back from the canvas's pixels: `@` for the basket, and `o` for a plain
 // block.
 pub fn Player.shown_row(self, y: Int) -> Text {
-  width = levels.all[@level].sketch.find(' ') else panic("a sketch has two halves")
+  width = @id.level().sketch.find(' ') else panic("a sketch has two halves")
   List.filled_by(width, x => @shown_at(F64(x), F64(y))).join("")
 }
 
@@ -77,6 +86,32 @@ pub fn Player.drag(self, from: (Int, Int), to: (Int, Int)) {
   @tab.pointer_up()
   wait(4s)
 }
+
+// Reads a word, and doesn't wait for anything to land.
+pub fn Player.read(self, line: Line) {
+  @hold((line.start.x, line.start.y), (line.end().x, line.end().y))
+  @tab.pointer_up()
+}
+
+// The words of a shortest way out, from the house's start.
+pub fn Player.way_out(self) -> List<Line> { solve(@id.level().house()) else panic("there's a way") }
+
+// Asks for each word of the way out, and reads it once the page has named it.
+pub fn Player.follow_hints(self) {
+  var house = @id.level().house()
+  for line in @way_out() {
+    next = play(house, line)
+    @press("h h")
+    expect @prompt() == "Read {next.word}, going {wording.way(line.direction)}."
+    @read(line)
+    house = next.fall.house
+  }
+
+  // A press skips to the end of the fall.
+  @tap(2, 2)
+}
+
+pub fn Player.title(self) -> Text { @tab.texts(css(".story h2")).join("") }
 
 pub fn Player.tap(self, x: Int, y: Int) {
   @hold((x, y), (x, y))

@@ -1,5 +1,5 @@
 import test_tabs { wait }
-import ./helpers { start_at }
+import ./helpers { start_at, start_in }
 import ./keys { commands }
 import ./levels
 import ./rules/agreement { Twins }
@@ -89,4 +89,14 @@ test "a press is one hint, whichever key asks for it and however long it's held"
       }
     }
   }
+}
+
+test "in Mansion 7, a hint undoes a first word that leaves no way out" with test_tabs {
+  player = start_in(:new(:mansion, 7))
+  level = player.id.level()
+  start = Twins(level.sketch, level.gravity)
+  line = start.words().first_where(first => start.after(first).model.fewest_words() is none)
+  player.read(line else panic("some first word leaves no way out"))
+  player.tab.click("Hint")
+  expect player.prompt() == "There's no way out from here. Undo 1 word."
 }

@@ -3,6 +3,7 @@ import icons { Icon }
 import ./game
 import ./levels
 import ./picture/rooms
+import ./progress
 import ./sound
 import ./wording
 
@@ -12,12 +13,25 @@ pub view Story() {
     class="story"
     on.keydown={if event.key.starts_with("Arrow") { event.stop_propagation() }}
   >
-    <p class="eyebrow">"House {game.level_index + 1} of {levels.all.size}"</p>
+    <p class="eyebrow">
+      match game.house_id {
+        :original(index) => "House {index + 1} of {levels.all.size}"
+        :new(size, _) => "A house of {size.rooms} rooms"
+      }
+    </p>
     <h2>{game.level.title}</h2>
-    <p class="note">{game.level.note}</p>
+    <p class="note">{note()}</p>
     <Compass/>
     <WordsRead/>
   </section>
+}
+
+// A best takes the place of a new house's note, so that winning doesn't push the house down.
+fn note() -> Text {
+  if game.house_id is :original(_) { return game.level.note }
+  best = progress.best(game.house_id) else return game.level.note
+  star = if progress.has_star(game.house_id) { "★ " } else { "" }
+  "{star}Your best is {best} words."
 }
 
 view Compass() {
@@ -67,8 +81,8 @@ pub view Prompt(on.houses) {
   <div class="prompt">
     <p role="status" class.is-refusal={game.refusal is not none}>{message()}</p>
     if game.is_won and not game.is_falling {
-      if game.level_index + 1 < levels.all.size {
-        <button class="onward" autofocus on.click={game.open_level(game.level_index + 1)}>
+      if game.house_id.next() is some(next) {
+        <button class="onward" autofocus on.click={game.open_level(next)}>
           "Next house"<Icon name={icons.arrow_right}/>
         </button>
       } else {

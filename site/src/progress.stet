@@ -1,7 +1,7 @@
 // What the browser remembers between visits. Levels go by title, so that they can be reordered.
 import json { Json }
 import storage
-import ./levels { Level }
+import ./catalog { HouseId }
 import ./rules/resuming { KeptWord }
 
 data Progress { fewest_words: Map<Text, Int> = Map(), last_opened: Text = "" }
@@ -9,24 +9,26 @@ Progress is Json
 
 live saved = storage.slot("progress", Progress {})
 
-pub live solved_count = levels.all.count(level => best(level) is not none)
+pub live solved_count = catalog.originals.count(id => best(id) is not none)
 
-pub fn best(level: Level) -> Int? { @saved.value.best(level) }
+pub fn best(id: HouseId) -> Int? { @saved.value.best(id) }
+
+pub fn has_star(id: HouseId) -> Bool { best(id) == id.par() }
 
 // Nobody can beat the par, so a score that does is stale or damaged.
-fn Progress.best(self, level: Level) -> Int? {
-  words = try @fewest_words.get(level.title)
-  if words >= level.par { words } else { none }
+fn Progress.best(self, id: HouseId) -> Int? {
+  words = try @fewest_words.get(id.title())
+  if words >= id.par() { words } else { none }
 }
 
-pub fn last_opened() -> Int {
-  levels.all.find_where(level => level.title == @saved.value.last_opened) else 0
+pub fn last_opened() -> HouseId {
+  catalog.by_title.get(@saved.value.last_opened) else :original(0)
 }
 
-pub fn record_visit(level: Level) { @saved.change(it => it.last_opened = level.title) }
+pub fn record_visit(id: HouseId) { @saved.change(it => it.last_opened = id.title()) }
 
-pub fn record_win(level: Level, words: Int) {
-  @saved.change(it => it.fewest_words[level.title] = min(words, it.best(level) else words))
+pub fn record_win(id: HouseId, words: Int) {
+  @saved.change(it => it.fewest_words[id.title()] = min(words, it.best(id) else words))
 }
 
 data HalfPlayed { title: Text, words: List<KeptWord> }
@@ -37,27 +39,45 @@ HalfPlayed is Json { is_saved = true }
 live half_played =
   storage.slot("words", List<HalfPlayed>(), from_text: from_lines, to_text: to_lines)
 
+// A tab that was opened before there were new houses would drop their lines from "words".
+live new_half_played =
+  storage.slot("new-words", List<HalfPlayed>(), from_text: from_lines, to_text: to_lines)
+
 // A line that can't be read is slow to refuse, so this tries only one for each house.
 fn from_lines(text: Str) -> List<HalfPlayed>? {
-  lines = text.lines()
-  levels.all.filter_map(level => {
-    title = json.quote(level.title)
-    json.try_decode<HalfPlayed>(try lines.first_where(line => line.contains(title)))
-  })
+  var tried = Set<Text>(), houses = List<HalfPlayed>()
+  for line in text.lines() {
+    title = line.split('"').list().first_where(part => catalog.by_title.has(part)) else continue
+    if tried.add(title) and json.try_decode<HalfPlayed>(line) is some(house) { houses.push(house) }
+  }
+
+  houses
 }
 
 fn to_lines(houses: List<HalfPlayed>) -> Text { houses.map(house => json.encode(house)).join("\n") }
 
-pub fn kept_words(level: Level) -> List<KeptWord> {
-  @half_played.value.first_where(house => house.title == level.title)?.words else []
+pub fn kept_words(id: HouseId) -> List<KeptWord> {
+  words_in(if id is :original(_) { @half_played.value } else { @new_half_played.value }, id.title())
+}
+
+fn words_in(houses: [HalfPlayed], title: Str) -> List<KeptWord> {
+  houses.first_where(house => house.title == title)?.words else []
 }
 
 // A tab that was asleep hasn't heard what the others have saved.
-pub fn catch_up() { @half_played.read_again() }
+pub fn catch_up() {
+  @half_played.read_again()
+  @new_half_played.read_again()
+}
 
-pub fn record_words(level: Level, words: [KeptWord]) {
-  @half_played.change(houses => {
-    houses.retain(house => house.title != level.title)
-    if not words.is_empty() { houses.push(HalfPlayed { title: level.title, words }) }
-  })
+pub fn record_words(id: HouseId, words: [KeptWord]) {
+  match id {
+    :original(_) => @half_played.change(houses => put_words(edit houses, id.title(), words))
+    :new(_, _) => @new_half_played.change(houses => put_words(edit houses, id.title(), words))
+  }
+}
+
+fn put_words(edit houses: List<HalfPlayed>, title: Str, words: [KeptWord]) {
+  houses.retain(house => house.title != title)
+  if not words.is_empty() { houses.push(HalfPlayed { title, words }) }
 }

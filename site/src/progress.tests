@@ -1,6 +1,6 @@
 import random
 import test_tabs { css, open_blank_tab, open_tab, wait }
-import ./helpers { Player, looking_at, start_at }
+import ./helpers { Player, looking_at, start_at, start_in }
 import ./levels
 import ./rules/agreement { Twins, reading_of }
 import ./rules/grid { Line }
@@ -183,6 +183,24 @@ test "if the device is full, the page says so, and keeps the words until it's cl
   expect player.open_house(5).words_read() == ["TAP ↓"]
 }
 
+test "a new house's words come back after a reload, whatever an older tab does to the fourteen's" {
+  set_time_limit(120s)
+  player = start_in(:new(:villa, 12))
+  player.read(player.way_out()[0])
+  listed = player.words_read()
+  player.tab.store(:local, "words", lemon_kept)
+  player.reload()
+  expect listed.size == 1 and player.words_read() == listed
+  player.tab.click("Undo")
+  player.reload()
+  expect player.words_read().is_empty() and player.open_house(2).words_read() == ["LEMON →"]
+}
+
+fn index_of(player: Player) -> Int {
+  :original(index) = player.id else panic("it's in one of the fourteen")
+  index
+}
+
 // The model's house after these lines, and the words as the page should list them.
 fn after_reading(level: Int, lines: [Line]) -> (Twins, List<Text>) {
   var now = Twins(levels.all[level].sketch, levels.all[level].gravity), listed = List<Text>()
@@ -199,7 +217,7 @@ test "through any mix of words, Undo, Restart, reloads and visits, a house is as
   var rng = random.new(each(1, 2)), player = start_at(5), comebacks = 0
   var games = List.filled(levels.all.size, List<Line>()), undoable = List<List<Line>>()
   for _step in 0..30 {
-    level = player.level
+    level = index_of(player)
     now = after_reading(level, games[level]).0
     match rng.below(8) {
       0 => {
@@ -213,7 +231,7 @@ test "through any mix of words, Undo, Restart, reloads and visits, a house is as
       2 | 3 => {
         if now.model.is_won() { games[level] = [] }
         if rng.chance(0.5) { player.reload() } else { player = player.open_house(11 - level) }
-        kept = games[player.level]
+        kept = games[index_of(player)]
         undoable = List.filled_by(kept.size, count => kept[..count])
         if not kept.is_empty() { comebacks += 1 }
       }
@@ -225,7 +243,7 @@ test "through any mix of words, Undo, Restart, reloads and visits, a house is as
       }
     }
 
-    (expected, listed) = after_reading(player.level, games[player.level])
+    (expected, listed) = after_reading(index_of(player), games[index_of(player)])
     rooms = expected.house.plan.rooms()
     expect player.words_read() == listed and player.tab.is_disabled("Undo") == undoable.is_empty()
     expect player.compass()

@@ -1,4 +1,5 @@
 // The list of houses to choose from.
+import ./catalog { HouseId }
 import ./game
 import ./levels { Level }
 import ./picture/paint { squares }
@@ -6,21 +7,22 @@ import ./picture/rooms
 import ./picture/space { corners }
 import ./progress
 
-pub view Street(on.choose: Int) {
+pub view Street(on.choose: HouseId) {
   <p>
     "You've solved {progress.solved_count} of {levels.all.size}. A star marks the fewest words possible."
   </p>
   <div class="street">
     for index, level in levels.all key index {
+      id = HouseId.original(index)
       <button
         class="plain"
-        class.is-solved={progress.best(level) is not none}
-        aria-current={index == game.level_index}
-        on.click={on.choose(index)}
+        class.is-solved={progress.best(id) is not none}
+        aria-current={id == game.house_id}
+        on.click={on.choose(id)}
       >
         <Thumbnail level={level}/>
         <strong>"{index + 1}. {level.title}"</strong>
-        <small>{standing(level, progress.best(level))}</small>
+        <small>{standing(level, progress.best(id))}</small>
       </button>
     }
   </div>

@@ -1,0 +1,39 @@
+import test_tabs { css }
+import ./helpers { looking_into, start_in }
+
+with test_tabs
+
+test "a new house shows its title, its par and then its best, and leads to the next number" {
+  set_time_limit(120s)
+  player = start_in(:new(:villa, 12))
+  expect player.title() == "Villa 12" and player.tab.is_visible("It can be done in 4 words")
+  expect player.tab.texts(css(".note")) == ["Get the cat to the red door."]
+  player.follow_hints()
+  expect player.prompt() == "Out in 4 words, and still asleep."
+  expect player.tab.texts(css(".note")) == ["★ Your best is 4 words."]
+  player.tab.click("Next house")
+  player.tab.reload()
+  expect player.title() == "Villa 13" and player.words_read().is_empty()
+  expect player.tab.texts(css(".note")) == ["Get the cat to the red door."]
+}
+
+test "a best that's over the par has no star, and one that's under it is ignored" {
+  player = start_in(:new(:villa, 12))
+  (words, note) = each((5, "Your best is 5 words."), (3, "Get the cat to the red door."))
+  player.tab.store(:local, "progress", "\{\"fewest_words\":\{\"Villa 12\":{words}}}")
+  expect player.tab.texts(css(".note")) == [note]
+}
+
+test "the last mansion can be played on a phone without the house moving, and ends as 14 does" {
+  set_time_limit(5m)
+  tab = start_in(:new(:mansion, 365)).tab
+  (width, height) = each((360, 640), (740, 360))
+  tab.resize(width, height)
+  player = looking_into(tab, :new(:mansion, 365))
+  before = tab.bounding_box(css("canvas"))
+  player.follow_hints()
+  expect player.prompt() == "Out in 5 words, and still asleep."
+  expect tab.is_visible("★ Your best is 5 words.") and tab.bounding_box(css("canvas")) == before
+  tab.click("See all houses")
+  expect tab.has_text(css("dialog"), "You've solved 0 of 14.")
+}
