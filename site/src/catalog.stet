@@ -71,3 +71,6 @@ pub fn HouseId.next(self) -> HouseId? {
     :new(size, number) => :new(size, try Number.of(number + 1))
   }
 }
+
+// Only digits make a number, so there's none for "2.5" or "+2".
+pub fn parse_number(text: Str) -> Number? { Number.of(try text.parse_digits(10)) }

@@ -76,6 +76,15 @@ test HouseId.next {
   :new(:villa, 365) => none
 }
 
+test parse_number {
+  "1"   => 1
+  "365" => 365
+  "007" => 7
+}
+
+expect parse_number(each("0", "366", "2.5", "ten", "", "-1", "+1", "1e2", "1 2", "9".repeat(20)))
+  is none
+
 test "a new house has a basket, a door, stairs and whole rooms that are joined, in 12 by 11" {
   set_time_limit(5m)
   (size, twins) = each_house()

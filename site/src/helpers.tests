@@ -1,5 +1,5 @@
 import test_tabs { BrowserTab, TestColor, css, open_blank_tab, open_tab, wait }
-import ./catalog { HouseId }
+import ./catalog { HouseId, HouseSize, Number }
 import ./levels
 import ./picture/space { Camera }
 import ./rules/grid { Line }
@@ -34,6 +34,13 @@ pub fn Player.open_house(self, level: Int) -> Player {
   @tab.click("Houses")
   @tab.click(css(".street button", showing: "{level + 1}. {levels.all[level].title}"))
   looking_at(@tab, level)
+}
+
+pub fn Player.open_number(self, size: HouseSize, number: Number) -> Player {
+  @tab.click("Houses")
+  @tab.type("{size.title} number", "{number}")
+  @tab.press("enter")
+  looking_into(@tab, :new(size, number))
 }
 
 pub fn Player.reload(self) {

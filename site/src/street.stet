@@ -2,12 +2,15 @@
 import ./catalog { HouseId }
 import ./game
 import ./levels { Level }
+import ./new_houses { NewHouses }
 import ./picture/paint { squares }
 import ./picture/rooms
 import ./picture/space { corners }
 import ./progress
 
 pub view Street(on.choose: HouseId) {
+  <NewHouses on.choose={on.choose(value)}/>
+  <h3>"The fourteen"</h3>
   <p>
     "You've solved {progress.solved_count} of {levels.all.size}. A star marks the fewest words possible."
   </p>
