@@ -5,6 +5,7 @@ import ./help { Help }
 import ./keys
 import ./panels { Controls, Prompt, Story }
 import ./modal { Modal }
+import ./progress
 import ./street { Street }
 
 type Topic = houses | rules
@@ -19,8 +20,8 @@ view Page() {
     </header>
     <Story/>
     <div class="stage"><Board/></div>
-    <Prompt on.houses={@topic = :houses}/>
-    <Controls on.houses={@topic = :houses} on.rules={@topic = :rules}/>
+    <Prompt on.houses={show_houses()}/>
+    <Controls on.houses={show_houses()} on.rules={@topic = :rules}/>
     if @topic == :houses {
       <Modal title="Houses" on.close={@topic = none}>
         <Street on.choose={choose_level(value)}/>
@@ -30,6 +31,11 @@ view Page() {
       <Modal title="How to play" on.close={@topic = none}><Help/></Modal>
     }
   </main>
+}
+
+fn show_houses() {
+  progress.catch_up()
+  @topic = :houses
 }
 
 fn choose_level(id: HouseId) {

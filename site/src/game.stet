@@ -6,13 +6,13 @@ import ./picture/replay { Replay, duration, landings }
 import ./picture/space { corners, middle }
 import ./progress
 import ./rules/grid { Direction, Line, Spot }
-import ./rules/resuming { resume, words_of }
+import ./rules/resuming { words_of }
 import ./rules/turn as turns { Refusal, Turn, letters_on, play, readable_lines }
 import ./selection as selecting { Selection }
 import ./sound
 
 pub var house_id = progress.last_opened()
-pub var played = kept_turns(@house_id)
+pub var played = progress.kept_turns(@house_id)
 var history = history_of(@played)
 var selection = Selection.idle
 
@@ -156,7 +156,7 @@ pub fn open_level(id: HouseId) {
   tidy()
   progress.catch_up()
   @house_id = id
-  @played = kept_turns(id)
+  @played = progress.kept_turns(id)
   @cursor = none
   @history = history_of(@played)
   progress.record_visit(id)
@@ -166,8 +166,6 @@ pub fn open_level(id: HouseId) {
 fn keep_words() {
   progress.record_words(@house_id, if @is_won { [] } else { words_of(@played) })
 }
-
-fn kept_turns(id: HouseId) -> List<Turn> { resume(id.level().house(), progress.kept_words(id)) }
 
 // Undo takes these back one at a time, as if they had just been played.
 fn history_of(kept: [Turn]) -> History<List<Turn>> {

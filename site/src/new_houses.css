@@ -48,3 +48,22 @@ small {
 small[role="alert"] {
   color: #ffc1b8;
 }
+
+/* However many there are, the fourteen stay within reach. */
+.half-played {
+  display: flex;
+  flex-wrap: wrap;
+  gap: 0.4rem;
+  align-items: center;
+  max-height: 8.5rem;
+  padding: 0.25rem;
+  overflow-y: auto;
+}
+
+.half-played button {
+  background: var(--glass);
+}
+
+.half-played button[aria-current="true"] {
+  border-color: var(--gold);
+}

@@ -1,13 +1,25 @@
 // The new houses' part of the list of houses.
 import ./catalog { HouseId, HouseSize, last_number }
+import ./game
 import ./progress
 
 pub view NewHouses(on.choose: HouseId) {
+  live half_played =
+    HouseSize.all.flat_map(size => size.houses()).filter(id => progress.is_half_played(id))
+
   <section class="new-houses">
     <h3>"New houses"</h3>
     <div class="sizes">
       for size in HouseSize.all { <SizeCard size={size} on.choose={on.choose(value)}/> }
     </div>
+    if not @half_played.is_empty() {
+      <div class="half-played" role="group" aria-label="Half played">
+        <span>"Half played:"</span>
+        for id in @half_played key id.title() {
+          <button aria-current={id == game.house_id} on.click={on.choose(id)}>{id.title()}</button>
+        }
+      </div>
+    }
   </section>
 }
 

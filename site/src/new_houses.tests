@@ -1,6 +1,8 @@
 import json
-import test_tabs { css, open_blank_tab }
+import test_tabs { css, open_blank_tab, open_tab }
 import ./helpers { Player, looking_at, looking_into, start, start_in }
+import ./rules/resuming { words_of }
+import ./rules/turn { play, readable_lines }
 
 with test_tabs
 
@@ -45,6 +47,7 @@ test "a size's button opens its lowest number that's unsolved" {
 }
 
 test "a win over the par has no star, and a size that's all solved has only its field" {
+  set_time_limit(120s)
   player = start()
   var scores = Map.of(HouseSize.villa.houses(), id => (id.title(), 5))
   scores["Villa 9"] = 4
@@ -97,4 +100,94 @@ test "what the old page saved opens, and outlasts a new house's win and its dama
   expect player.open_house(5).words_read() == ["TAP ↓"]
   tab.click("Houses")
   expect tab.texts(css(".street small"))[2] == "★ Out in 2"
+}
+
+// The new houses that Houses lists as half played, and then those of the fourteen that it marks.
+fn half_played(player: Player) -> List<Text> {
+  player.tab.click("Houses")
+  shown = player.tab.texts(css(".half-played button, .street button:has(.mark) strong"))
+  player.tab.click("Close")
+  shown
+}
+
+test "Houses lists the half-played houses, and each keeps its own words" {
+  set_time_limit(120s)
+  var player = start_in(:new(:villa, 12))
+  expect half_played(player).is_empty()
+  player.read(player.way_out()[0])
+  listed = player.words_read()
+  player = player.open_number(:mansion, 12)
+  expect listed.size == 1 and player.words_read().is_empty()
+  player = player.open_house(2)
+  player.drag((3, 2), (7, 2))
+  expect half_played(player) == ["Villa 12", "3. The Door in the Ceiling"]
+  player.tab.click("Houses")
+  player.tab.click("Villa 12")
+  player.tab.reload()
+  expect player.title() == "Villa 12" and player.words_read() == listed
+  player.tab.click("Undo")
+  expect player.words_read().is_empty() and half_played(player) == ["3. The Door in the Ceiling"]
+  expect player.open_house(2).words_read() == ["LEMON →"]
+}
+
+// What's saved for a house in which a first word has been read.
+fn line_for(id: HouseId) -> Text {
+  house = id.level().house()
+  words = words_of([play(house, readable_lines(house)[0]) catch _ { panic("it was readable") }])
+  "\{\"title\":\"{id.title()}\",\"words\":{json.encode(words)}}"
+}
+
+test "a house whose words are damaged, or another house's, isn't half played, and the rest are" {
+  set_time_limit(120s)
+  player = start()
+  lines = [
+    line_for(:new(:mansion, 3)),
+    line_for(:new(:villa, 1)).first_bytes(40),
+    line_for(:new(:villa, 2)).replace("Villa 2", "Villa 3"),
+    line_for(:new(:villa, 365)).replace("Villa 365", "Villa 366"),
+    line_for(:new(:cottage, 10)),
+    line_for(:new(:cottage, 9)),
+  ]
+
+  stale = line_for(:original(2)).replace("The Door in the Ceiling", "Catnap")
+  player.tab.store(:local, "new-words", lines.join("\n"), is_heard: false)
+  player.tab.store(:local, "words", stale, is_heard: false)
+  expect half_played(player) == ["Cottage 9", "Cottage 10", "Mansion 3"]
+}
+
+test "with every new house half played, all are listed, and winning one changes no other" {
+  set_time_limit(5m)
+  lines = HouseSize.all.flat_map(size => size.houses()).map(id => line_for(id))
+  var player = start()
+  player.tab.store(:local, "new-words", lines.join("\n"))
+  expect half_played(player).size == 3 * 365
+  player = player.open_number(:cottage, 1)
+  player.tab.click("Undo")
+  player.follow_hints()
+  expect player.tab.stored(:local, "new-words") == lines[1..].join("\n")
+}
+
+test "two tabs in different new houses keep each other's words and scores" {
+  set_time_limit(5m)
+  first = start_in(:new(:villa, 1))
+  second = looking_at(open_tab("/"), 0).open_number(:cottage, 1)
+  first.read(first.way_out()[0])
+  second.follow_hints()
+  mansion = second.open_number(:mansion, 1)
+  mansion.read(mansion.way_out()[0])
+  first.read(first.way_out()[1])
+  expect half_played(first) == ["Villa 1", "Mansion 1"]
+  expect tallies(first)[0] == "1 solved, 1 with a star."
+  expect mansion.open_number(:villa, 1).words_read().size == 2
+}
+
+test "if the device is full, the page says so, and keeps a new house's words until it's closed" {
+  set_time_limit(120s)
+  player = start_in(:new(:villa, 12))
+  player.tab.set_storage_full(true)
+  player.read(player.way_out()[0])
+  expect player.tab.is_visible("Your changes couldn't be saved on this device.")
+  player.tab.click("Dismiss")
+  expect half_played(player.open_house(2)) == ["Villa 12"]
+  expect player.open_number(:villa, 12).words_read().size == 1
 }

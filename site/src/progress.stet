@@ -2,7 +2,8 @@
 import json { Json }
 import storage
 import ./catalog { HouseId }
-import ./rules/resuming { KeptWord }
+import ./rules/resuming { KeptWord, resume }
+import ./rules/turn { Turn }
 
 data Progress { fewest_words: Map<Text, Int> = Map(), last_opened: Text = "" }
 Progress is Json
@@ -56,7 +57,14 @@ fn from_lines(text: Str) -> List<HalfPlayed>? {
 
 fn to_lines(houses: List<HalfPlayed>) -> Text { houses.map(house => json.encode(house)).join("\n") }
 
-pub fn kept_words(id: HouseId) -> List<KeptWord> {
+pub fn kept_turns(id: HouseId) -> List<Turn> { resume(id.level().house(), kept_words(id)) }
+
+// Words that are stale or damaged don't count, since the house would open at its start.
+pub fn is_half_played(id: HouseId) -> Bool {
+  not kept_words(id).is_empty() and not kept_turns(id).is_empty()
+}
+
+fn kept_words(id: HouseId) -> List<KeptWord> {
   words_in(if id is :original(_) { @half_played.value } else { @new_half_played.value }, id.title())
 }
 

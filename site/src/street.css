@@ -37,3 +37,12 @@ small {
 .is-solved small {
   color: var(--gold);
 }
+
+.mark {
+  justify-self: center;
+  padding: 0 0.5rem;
+  border-radius: 1rem;
+  background: var(--cream);
+  color: #3b2b4a;
+  font-size: 0.75rem;
+}

@@ -26,6 +26,7 @@ pub view Street(on.choose: HouseId) {
         <Thumbnail level={level}/>
         <strong>"{index + 1}. {level.title}"</strong>
         <small>{standing(level, progress.best(id))}</small>
+        if progress.is_half_played(id) { <span class="mark">"Half played"</span> }
       </button>
     }
   </div>
