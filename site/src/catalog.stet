@@ -74,3 +74,17 @@ pub fn HouseId.next(self) -> HouseId? {
 
 // Only digits make a number, so there's none for "2.5" or "+2".
 pub fn parse_number(text: Str) -> Number? { Number.of(try text.parse_digits(10)) }
+
+// What a link calls this house, such as "villa-12", or "6" for one of the fourteen.
+pub fn HouseId.link_name(self) -> Text {
+  match self {
+    :original(index) => "{index + 1}"
+    :new(size, number) => "{size.name}-{number}"
+  }
+}
+
+pub fn from_link_name(name: Str) -> HouseId? {
+  (first, rest) = name.cut('-')
+  digits = rest else return :original(try Index.of(try parse_number(first) - 1))
+  :new(try HouseSize.from_name(first.lower_ascii()), try parse_number(digits))
+}

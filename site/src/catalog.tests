@@ -85,6 +85,19 @@ test parse_number {
 expect parse_number(each("0", "366", "2.5", "ten", "", "-1", "+1", "1e2", "1 2", "9".repeat(20)))
   is none
 
+test from_link_name {
+  "6"           => :original(5)
+  "14"          => :original(13)
+  "villa-12"    => :new(:villa, 12)
+  "MANSION-365" => :new(:mansion, 365)
+}
+
+expect from_link_name(each("", "0", "15", "-1", "villa", "villa-", "villa--1", "villa-1-2")) is none
+
+test "every house's link opens that house" {
+  for _, id in by_title { expect from_link_name(id.link_name()) == id }
+}
+
 test "a new house has a basket, a door, stairs and whole rooms that are joined, in 12 by 11" {
   set_time_limit(5m)
   (size, twins) = each_house()

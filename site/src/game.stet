@@ -1,5 +1,7 @@
 // The state of the game that's being played.
+import router
 import extra/undo { History }
+import ./address
 import ./catalog { HouseId }
 import ./hints { Hint }
 import ./picture/replay { Replay, duration, landings }
@@ -11,7 +13,7 @@ import ./rules/turn as turns { Refusal, Turn, letters_on, play, readable_lines }
 import ./selection as selecting { Selection }
 import ./sound
 
-pub var house_id = progress.last_opened()
+pub var house_id = address.house() else progress.last_opened()
 pub var played = progress.kept_turns(@house_id)
 var history = history_of(@played)
 var selection = Selection.idle
@@ -21,6 +23,9 @@ pub var cursor: Spot? = none
 
 // Why the last line was refused, until the player does something else.
 pub var refusal: Refusal? = none
+
+// The link that opened the page named no real house, and the player hasn't done anything since.
+pub var is_link_broken = address.house_name() is not none and address.house() is none
 
 pub var hint: Hint? = none
 
@@ -54,6 +59,17 @@ tested claim if @hint?.revealed() is some(line) { letters_on(@house, line) is no
 // Space presses at the cursor, so that's where the page has to be showing what a press would do.
 tested claim if @cursor is some(spot) and @selection is :marked(_, pointer) { pointer == spot }
 
+// The house of a link counts as opened.
+task record_link {
+  if address.house() is some(id) and id != progress.last_opened() { progress.record_visit(id) }
+}
+
+task keep_address {
+  restart on @house_id, router.url
+
+  address.show(@house_id)
+}
+
 fn turn_if_read() -> Turn? {
   play(@house, try @selected) catch _ { return none }
 }
@@ -78,6 +94,7 @@ pub fn press(spot: Spot) {
   if @is_falling and @played.last() is some(last) { advance(duration(last)) }
   if @is_won { return }
   @refusal = none
+  @is_link_broken = false
   @selection.press(@house, spot)
   if @selected is some(line) { sound.letter(line.length) }
 }
@@ -179,6 +196,7 @@ fn history_of(kept: [Turn]) -> History<List<Turn>> {
 fn tidy() {
   @selection = :idle
   @refusal = none
+  @is_link_broken = false
   @hint = none
   @seconds = long_ago
 }

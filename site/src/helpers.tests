@@ -66,7 +66,8 @@ pub fn Player.shown_row(self, y: Int) -> Text {
 }
 
 fn Player.shown_at(self, x: F64, y: F64) -> Text {
-  if @color(x - 0.2, y + 0.35) == cream { return "o" }
+  // The cat's glow tints the near edge of a block that's above it.
+  if [0.35, -0.35].any(dy => @color(x - 0.2, y + dy) == cream) { return "o" }
 
   // The basket turns with gravity, so the cat's back may be in any corner.
   corners = [(0.15, -0.08), (0.08, 0.15), (-0.15, 0.08), (-0.08, -0.15)]

@@ -27,7 +27,7 @@ const none_solved = "0 solved, 0 with a star."
 test "the Cottage button opens Cottage 1, and solving it counts apart from the fourteen" {
   set_time_limit(120s)
   player = press_size(start(), :new(:cottage, 1))
-  expect player.tab.count(css(".compass li")) == 3
+  expect player.tab.count(css(".compass li")) == 3 and player.tab.address() == "/?house=cottage-1"
   expect player.tab.is_visible("It can be done in 3 words")
   player.follow_hints()
   expect player.prompt() == "Out in 3 words, and still asleep."

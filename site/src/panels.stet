@@ -79,7 +79,9 @@ pub view Controls(on.houses, on.rules) {
 
 pub view Prompt(on.houses) {
   <div class="prompt">
-    <p role="status" class.is-refusal={game.refusal is not none}>{message()}</p>
+    <p role="status" class.is-refusal={game.refusal is not none or game.is_link_broken}>
+      {message()}
+    </p>
     if game.is_won and not game.is_falling {
       if game.house_id.next() is some(next) {
         <button class="onward" autofocus on.click={game.open_level(next)}>
@@ -93,6 +95,7 @@ pub view Prompt(on.houses) {
 }
 
 fn message() -> Text {
+  if game.is_link_broken { return "There's no such house." }
   if game.preview is some(next) { return wording.promise(next) }
   if game.selected is some(line) { return "{wording.spelled(game.house, line)}…" }
   if game.refusal is some(reason) { return wording.refusal(reason) }
