@@ -139,18 +139,27 @@ canvas:focus-visible {
 .controls {
   grid-area: controls;
   display: grid;
-  grid-template-columns: repeat(3, 1fr);
+  grid-template-columns: repeat(12, 1fr);
   gap: 0.5rem;
   align-content: end;
   padding: 0 0 2rem 2rem;
 }
 
 .controls button {
+  grid-column: span 4;
   min-height: 2.75rem;
   padding: 0 0.4rem;
   border-color: rgb(255 255 255 / 0.16);
   background: var(--glass);
   color: inherit;
+}
+
+/* The second row has four buttons, whose labels only fit under their icons. */
+.controls button:nth-child(n + 4) {
+  grid-column: span 3;
+  flex-direction: column;
+  gap: 0.1rem;
+  font-size: 0.7rem;
 }
 
 .controls button:hover:enabled {
@@ -186,6 +195,11 @@ canvas:focus-visible {
   font-weight: 700;
 }
 
+/* At the bottom, a toast would cover a phone's buttons. */
+.toasts {
+  --toasts-inset: 0.5rem 0.5rem auto auto;
+}
+
 dialog.modal {
   width: min(50rem, 100vw - 1.5rem);
   max-width: none;
@@ -218,7 +232,11 @@ dialog.modal h2 {
   }
 
   .controls {
-    grid-template-columns: repeat(6, 1fr);
+    grid-template-columns: repeat(7, 1fr);
+  }
+
+  .controls button:nth-child(n) {
+    grid-column: auto;
   }
 }
 

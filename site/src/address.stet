@@ -10,8 +10,10 @@ pub fn house_name() -> Text? {
 
 pub fn house() -> HouseId? { catalog.from_link_name(try house_name()) }
 
+pub fn link_to(id: HouseId) -> Text {
+  "{window.origin}{window.location.pathname}?house={id.link_name()}"
+}
+
 pub fn show(id: HouseId) {
-  if not router.url.ends_with("?house={id.link_name()}") {
-    router.replace("?house={id.link_name()}")
-  }
+  if window.location.href != link_to(id) { router.replace("?house={id.link_name()}") }
 }

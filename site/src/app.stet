@@ -6,7 +6,10 @@ import ./keys
 import ./panels { Controls, Prompt, Story }
 import ./modal { Modal }
 import ./progress
+import ./share { BrowserCopier, Copier, ShareNotices }
 import ./street { Street }
+
+with Copier = BrowserCopier {}
 
 type Topic = houses | rules
 
@@ -30,6 +33,7 @@ view Page() {
     if @topic == :rules {
       <Modal title="How to play" on.close={@topic = none}><Help/></Modal>
     }
+    <ShareNotices/>
   </main>
 }
 

@@ -4,6 +4,7 @@ import ./game
 import ./levels
 import ./picture/rooms
 import ./progress
+import ./share
 import ./sound
 import ./wording
 
@@ -70,6 +71,7 @@ pub view Controls(on.houses, on.rules) {
       <Icon name={icons.lightbulb}/>"Hint"
     </button>
     <button on.click={on.houses()}><Icon name={icons.house}/>"Houses"</button>
+    <button on.click={share.copy_link()}><Icon name={icons.share_2}/>"Share"</button>
     <button on.click={on.rules()}><Icon name={icons.book_open}/>"Rules"</button>
     <button aria-pressed={sound.is_on} on.click={sound.toggle()}>
       <Icon name={if sound.is_on { icons.volume_2 } else { icons.volume_x }}/>"Sound"
