@@ -28,8 +28,24 @@ pub fn last_opened() -> HouseId {
 
 pub fn record_visit(id: HouseId) { @saved.change(it => it.last_opened = id.title()) }
 
-pub fn record_win(id: HouseId, words: Int) {
-  @saved.change(it => it.fewest_words[id.title()] = min(words, it.best(id) else words))
+pub fn record_win(id: HouseId, words: Int) { @saved.change(it => it.add_win(id, words)) }
+
+fn Progress.add_win(edit self, id: HouseId, words: Int) {
+  // A win changes no score that's saved under another title.
+  claim every other: Text {
+    other == id.title() or @fewest_words.get(other) == old @fewest_words.get(other)
+  }
+
+  // A real win counts, and never makes the house's best worse.
+  claim if words >= id.par() {
+    @best(id) is some(best) and best <= words and (best == words or best == (old self).best(id))
+  }
+
+  claim if words >= id.par() and (old self).best(id) is some(before) {
+    @best(id) is some(best) and best <= before
+  }
+
+  @fewest_words[id.title()] = min(words, @best(id) else words)
 }
 
 data HalfPlayed { title: Text, words: List<KeptWord> }
@@ -86,6 +102,13 @@ pub fn record_words(id: HouseId, words: [KeptWord]) {
 }
 
 fn put_words(edit houses: List<HalfPlayed>, title: Str, words: [KeptWord]) {
+  claim words_in(houses, title) == words
+
+  // No other house's words change.
+  claim every other: Text {
+    other == title or words_in(houses, other) == words_in(old houses, other)
+  }
+
   houses.retain(house => house.title != title)
   if not words.is_empty() { houses.push(HalfPlayed { title, words }) }
 }
