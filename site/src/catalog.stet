@@ -84,7 +84,12 @@ pub fn HouseId.link_name(self) -> Text {
 }
 
 pub fn from_link_name(name: Str) -> HouseId? {
+  // Anyone can write a link.
+  claim never panics
+
   (first, rest) = name.cut('-')
   digits = rest else return :original(try Index.of(try parse_number(first) - 1))
   :new(try HouseSize.from_name(first.lower_ascii()), try parse_number(digits))
 }
+
+pub proof fn a_link_opens_its_own_house(id: HouseId) { claim from_link_name(id.link_name()) == id }
