@@ -68,6 +68,12 @@ These hold for working out a house from its kept words, whatever they are:
 - The words of a real game that left the cat in always give that whole game back.
 - None of those words gets the cat out, and working it out always ends and never panics.
 
+These hold for saving, and for links:
+
+- Putting one house's words in the list that's saved leaves just those words under its title, and changes none under any other.
+- Adding a win changes no score under any other title. If it took the par or more, the house's best is then the lower of that win and the best before.
+- What a link calls a house is read back as that same house, and reading any other name never panics.
+
 The claims are written with a few of the code's own definitions. Directions, reading order, the square below and which squares are solid each have a claim of their own, which spells them out. Reading a room's gravity has none, and is tested.
 
 ### Where the proofs stop
@@ -75,9 +81,10 @@ The claims are written with a few of the code's own definitions. Directions, rea
 - They begin with a house and a word list. Building those from the sketches and from words.txt is only tested.
 - They say when a line is refused, but not which reason is given.
 - They end at the frames, and say nothing of what's drawn, or of how pieces slide from one frame to the next.
-- They don't cover the solver, so the hints and each house's par are only tested.
+- They don't cover the solver, so the hints and each house's par are only tested. So is all that's said above of what a new house is like.
 - They don't say which line is shown for a pointer, so that's only tested.
-- They begin with a list of kept words. Saving that, reading it back for the right house, and the scores are only tested.
+- They begin with a list of kept words, or a table of scores. Writing those to the browser and reading them back are only tested. So is the fact that no two houses share a title.
+- They begin with a house's name in a link. Getting that into and out of the address is only tested.
 - They don't cover the rest of the page, which chooses what to play and what to show.
 
 ### Tested
@@ -86,13 +93,17 @@ rules/model.tests is a slow, plain version of the game that shares no code with 
 
 They also go to every position that a player can reach in the fourteen houses. There the words and the falls are the model's, and a hint either starts a shortest way out or undoes just enough words. Every house starts at rest, and the model finds the par that it states.
 
-For all of those turns, and in random houses, the replay is sampled 250 times a second. No piece's square is over another's, or over a wall or a stair. That leaves out the tilt of a moving piece, whose outline may brush its neighbor's.
+All 1,095 new houses are held to the rules above, one by one, in catalog.tests. The model finds each one's par and a first word that leaves no way out, and agrees on the words and falls at every position that can be reached. A checksum fails if any house changes.
+
+No test times the page. Each new house has at most 400 possible games, which is tested, and keeps a hint quick. By hand, in Chromium, a link opened in under a second, and every mansion opened and gave its first hint in under a tenth. So there's no wait for the page to speak of. With all 1,095 half played, Houses opened in half a second.
+
+For every turn in the fourteen, and in random houses, the replay is sampled 250 times a second. No piece's square is over another's, or over a wall or a stair. That leaves out the tilt of a moving piece, whose outline may brush its neighbor's.
 
 After each event of a page test, four claims in game.stet check that the words played are a chain of real turns, that a selection or a hint lies on blocks, and that a marked word follows the cursor. The page doesn't check those as it runs.
 
 Kept words are compared with the model in random houses, with and without damage. In the page they're tried through random mixes of words, Undo, Restart, reloads and visits, and with damaged text, two tabs and a full device.
 
-Dragging, tapping and keys, Undo, saved progress, the replay's timing and what's drawn have ordinary tests. So does the rule that the order in which pieces are listed changes nothing.
+Dragging, tapping and keys, Undo, saved progress, Houses, links, Share, the replay's timing and what's drawn have ordinary tests. So does the rule that the order in which pieces are listed changes nothing. A browser's refusal to copy is faked.
 
 The tests check the Sound button, but nobody has listened to the sounds.
 
@@ -109,11 +120,16 @@ The tests check the Sound button, but nobody has listened to the sounds.
 
 ## The code
 
-In site/src, rules/ has the game and its claims, with rules/beats.stet saying what a fall has to look like. picture/ draws the canvas, and levels.stet has the houses. game.stet holds the state, progress.stet saves it, and app.stet puts the views together. The floor plans were drawn by hand, and most of the letters were placed by a search that isn't part of this project. If you add a word or change a house, levels.tests checks the houses again. proofs/ keeps the proofs that took a long search.
+In site/src, rules/ has the game and its claims, with rules/beats.stet saying what a fall has to look like. picture/ draws the canvas, levels.stet has the fourteen houses, and catalog.stet names those and the new ones. game.stet holds the state, progress.stet saves it, address.stet keeps the address, and app.stet puts the views together. The fourteen's floor plans were drawn by hand, and most of their letters were placed by a search that isn't part of this project. If you add a word or change a house, levels.tests and catalog.tests check the houses again. proofs/ keeps the proofs that took a long search.
 
-The page uses Stet's look, icons, dialog, shortcuts and extra/undo. It leaves out:
+The new houses are in site/src/houses, one to a line, as rules/packing.stet describes. They came from builder/, which isn't part of the page. It draws a plan, plays it with blank blocks, writes words along the way out, and keeps the house if it's a real puzzle:
 
-- toasts, since its messages describe the house as it stands and shouldn't fade;
+    stet run builder/main.stet -- 4    # prints 365 villas; the mansions take a few minutes
+
+Those files are the houses now, so don't make them again. The builder picks from the word list, and one more word would change all that it prints. If a new word gives a house a shortcut, catalog.tests fails, and either the word or that house has to give way.
+
+The page uses Stet's look, icons, dialog, shortcuts, toasts and extra/undo. Only "Link copied." is a toast, since the other messages describe the house as it stands and shouldn't fade. It leaves out:
+
 - tooltips, since every button has a label;
-- combobox, since nothing is picked from the word list;
+- combobox, since nothing is picked from the word list, and a house's number is just typed;
 - extra/gestures, since the house doesn't pan or zoom.
