@@ -26,9 +26,19 @@ There are 365 each of cottages, villas and mansions, with 3, 4 and 5 rooms, and 
 
 ### Links
 
-- The address names the open house, as `?house=villa-12` or `?house=6`, and adds nothing to the browser's history. Share copies it, or shows it if the browser refuses. It holds nothing else.
-- A link opens its house with the visitor's own words, and that's then the last house opened. Capitals don't matter.
+- The address names the open house, as `?house=villa-12` or `?house=6`, and adds nothing to the browser's history. Share copies that link, or shows it if the browser refuses. It holds nothing else.
+- A link without words opens its house with the visitor's own words, and that's then the last house opened. Capitals don't matter.
 - An address without a house opens the last one opened. So does one whose house doesn't exist, such as a bare `?house=`, and the page says so until you do something in the house.
+
+### Sent words
+
+- Whenever words are listed, even during a fall or with the cat out, "Send these words" copies Share's link with those words added in order, as in `?house=6&words=tap-6-4-down.loops-5-6-left`. Each has the column and row of its first letter, as the cursor announces them, and its direction. Capitals and zeros in front don't matter.
+- That link shows the house square for square as the sender had it, with the words listed. It's at rest, with no fall replayed and no sound. The page says "These words were sent to you." until you do something in the house.
+- If the last word gets the cat out, the link shows it out. That earns no score. A win that you finish yourself counts, and so do the sent words in it.
+- Looking costs you nothing. Until you read a word, Undo or Restart, the sent words are only in the address, so a reload opens the link afresh, message and all. Your own words for that house are still kept, and you get them back by coming from another house, or by a link without words.
+- Once you read a word, Undo or Restart, what's listed is kept in place of your own words for that house, and the address drops the sent ones.
+- If the words are empty, badly written, or can't all be read there in order, the link opens as if it had none, and the page says "Those words don't fit this house." until you do something in it. No word can be read after the cat is out.
+- Words are ignored in a link that names no house, or one that doesn't exist. No link stops the page from opening.
 
 ### Half-played houses
 
