@@ -1,4 +1,4 @@
-// Picking up a half-played house. Only its words are kept, and they're read again from its start.
+// Picking up a game. Only its words are kept or sent, and they're read again from its start.
 import json { Json }
 import ./grid { Direction, Line, Spot }
 import ./house { House }
@@ -34,12 +34,24 @@ pub fn resume(start: House, kept: [KeptWord]) -> List<Turn> {
     if is_half_played(start, turns) and are_words_of(kept, turns) { identical(result, turns) }
   }
 
+  played = read_again(start, kept)
+  if played.last() is some(last) and last.fall.house.is_cat_out() { [] } else { played }
+}
+
+// Returns no turns unless all of the words can be read, in order. The last may get the cat out.
+pub fn read_again(start: House, kept: [KeptWord]) -> List<Turn> {
+  claim terminates
+  claim never panics
+  claim is_game(start, result)
+  claim result.is_empty() or are_words_of(kept, result)
+  claim every turns: List<Turn> {
+    if is_game(start, turns) and are_words_of(kept, turns) { identical(result, turns) }
+  }
+
   var played = List<Turn>()
   for i, it in kept {
     invariant every turns: List<Turn> {
-      if is_half_played(start, turns) and are_words_of(kept, turns) {
-        identical(played, turns[..i])
-      }
+      if is_game(start, turns) and are_words_of(kept, turns) { identical(played, turns[..i]) }
     }
 
     line = Line {
@@ -49,7 +61,7 @@ pub fn resume(start: House, kept: [KeptWord]) -> List<Turn> {
     }
 
     turn = try_play(played.last()?.fall.house else start, line) else return []
-    if turn.word != it.word or turn.fall.house.is_cat_out() { return [] }
+    if turn.word != it.word or (turn.fall.house.is_cat_out() and i < kept.size - 1) { return [] }
     played.push(turn)
   }
 
@@ -60,12 +72,17 @@ fn try_play(house: House, line: Line) -> Turn? {
   play(house, line) catch _ { return none }
 }
 
-// Each turn is what its line gives in the house that the one before it left, and the cat stays in.
-spec fn is_half_played(start: House, turns: [Turn]) -> Bool {
+// Each turn is what its line gives in the house that the one before it left. Only the last may win.
+pub spec fn is_game(start: House, turns: [Turn]) -> Bool {
   every i, turn in turns {
     before = if i == 0 { start } else { turns[i - 1].fall.house }
-    identical(try_play(before, turn.line), some(turn)) and not turn.fall.house.is_cat_out()
+    identical(try_play(before, turn.line), some(turn))
+      and (i == turns.size - 1 or not turn.fall.house.is_cat_out())
   }
+}
+
+spec fn is_half_played(start: House, turns: [Turn]) -> Bool {
+  is_game(start, turns) and every turn in turns { not turn.fall.house.is_cat_out() }
 }
 
 spec fn are_words_of(kept: [KeptWord], turns: [Turn]) -> Bool {

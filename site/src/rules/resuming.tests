@@ -44,6 +44,12 @@ test "words that get the cat out aren't resumed, even if more follow" {
   expect words_resumed([dog, cat]).is_empty() and words_resumed([cat, dog]).is_empty()
 }
 
+test "a win can be read again, but no word after it can" {
+  (house, cat) = (build(cottage, []), kept_at("CAT", 1))
+  expect read_again(house, [dog, cat]).map(turn => turn.fall.house.is_cat_out()) == [false, true]
+  expect read_again(house, [cat, dog]).is_empty()
+}
+
 fn model_resumes(start: Model, kept: [KeptWord]) -> Bool {
   var now = copy start
   for it in kept {
