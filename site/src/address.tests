@@ -1,14 +1,9 @@
 import test_tabs { css, open_blank_tab, open_tab, wait }
-import ./helpers { Player, looking_into, start, start_in }
+import ./helpers { Player, looking_at, looking_into, start, start_at, start_in }
 
 with test_tabs
 
 const first_prompt = "Drag along a word, or tap its first and last letters."
-
-// The blocks and the basket, as they're read back from the canvas.
-fn shown_rows(player: Player) -> List<Text> {
-  List.filled_by(player.id.level().sketch.lines().size, y => player.shown_row(y))
-}
 
 test "a link opens the same house in any browser, on any day, whatever was played before" {
   set_time_limit(10m)
@@ -21,9 +16,9 @@ test "a link opens the same house in any browser, on any day, whatever was playe
 
   first = looking_into(open_tab("/?house=mansion-365"), id)
   compass = first.compass()
-  expect first.tab.count(css(".compass li")) == 5 and shown_rows(first) == rows
+  expect first.tab.count(css(".compass li")) == 5 and first.shown_rows() == rows
   wait(2s)
-  expect shown_rows(first) == rows
+  expect first.shown_rows() == rows
   first.tab.close()
   wait(50h)
   phone = open_blank_tab(browser: "phone")
@@ -33,7 +28,7 @@ test "a link opens the same house in any browser, on any day, whatever was playe
   phone.visit("/?house=MANSION-365")
   second = looking_into(phone, id)
   expect second.title() == "Mansion 365" and phone.address() == "/?house=mansion-365"
-  expect second.compass() == compass and shown_rows(second) == rows
+  expect second.compass() == compass and second.shown_rows() == rows
   second.follow_hints()
   expect second.prompt() == "Out in 5 words, and still asleep."
   expect phone.is_visible("See all houses")
@@ -86,4 +81,143 @@ test "a reload keeps a tab's own house, whatever another tab has opened" {
   _ = looking_into(open_tab("/?house=6"), :original(5))
   player.tab.reload()
   expect player.title() == "Villa 12"
+}
+
+const two_words = "/?house=6&words=tap-6-4-down.loops-5-6-left"
+const way_out = "{two_words}.too-1-4-down"
+const were_sent = "These words were sent to you."
+const dont_fit = "Those words don't fit this house."
+
+test "a link's words are listed, and are still there after a reload" {
+  set_time_limit(120s)
+  tab = open_tab(two_words)
+  player = looking_at(tab, 5)
+  for _visit in 0..2 {
+    expect player.title() == "Back Stairs" and player.words_read() == ["TAP ↓", "LOOPS ←"]
+    expect player.compass().contains("← Library") and player.prompt() == were_sent
+    expect tab.address() == two_words and tab.count(css(".is-refusal")) == 0
+    tab.reload()
+  }
+}
+
+test "sent words can be undone one at a time, and a reload keeps the place" {
+  set_time_limit(120s)
+  player = looking_at(open_tab(two_words), 5)
+  player.tab.click("Undo")
+  player.reload()
+  expect player.words_read() == ["TAP ↓"] and player.compass().contains("↓ Library")
+  expect player.prompt() == "After TAP, the Library falls down."
+  expect player.tab.address() == "/?house=6"
+  player.tab.click("Undo")
+  expect player.words_read().is_empty() and player.compass().contains("↑ Library")
+  expect player.tab.is_disabled("Undo")
+}
+
+test "a tap or a hint ends the message, and a reload after it still has the sent words" {
+  set_time_limit(120s)
+  player = looking_at(open_tab(two_words), 5)
+  player.tap(0, 0)
+  expect player.prompt() == "After LOOPS, the Library falls to the left."
+  player.reload()
+  player.tab.click("Hint")
+  expect player.prompt() == "Start at the green T. Ask again for the whole word."
+  player.reload()
+  expect player.words_read() == ["TAP ↓", "LOOPS ←"]
+}
+
+test "a link in capitals opens, and its words don't follow the visitor to another house" {
+  set_time_limit(120s)
+  player = looking_into(open_tab("/?house=MANSION-7&words=GAB-8-7-RIGHT"), :new(:mansion, 7))
+  expect player.words_read() == ["GAB →"]
+  expect player.tab.address() == "/?house=mansion-7&words=gab-8-7-right"
+  player.tab.click("Hint")
+  expect player.prompt() == "There's no way out from here. Undo 1 word."
+  expect player.open_house(2).words_read().is_empty() and player.tab.address() == "/?house=3"
+}
+
+test "words that don't fit open the house at its start, and the page says so" {
+  set_time_limit(120s)
+  words = each(
+    "",
+    "tap-6-4",
+    "tap-6-4-up",
+    "pat-6-4-down",
+    "loops-5-6-left.tap-6-4-down",
+    "tap-6-4-down.tap-6-4-down",
+    "tap-6-4-down.loops-99999999999999999999-6-left",
+    "%ff%00%ed%a0%80%#%",
+    "tap-6-4-down.".repeat(1000) + "tap-6-4-down",
+  )
+  player = looking_at(open_tab("/?house=6&words={words}"), 5)
+  expect player.title() == "Back Stairs" and player.words_read().is_empty()
+  expect player.compass() == "← Parlor, ↑ Library, ↓ Attic" and player.prompt() == dont_fit
+  expect player.tab.address() == "/?house=6" and player.tab.count(css(".is-refusal")) == 1
+  player.tap(0, 0)
+  expect player.prompt() == first_prompt
+}
+
+test "words are ignored in a link with no house, or no such house, even where they would fit" {
+  (address, message) = each(
+    ("/?house=castle-1&words=tap-6-4-down", "There's no such house."),
+    ("/?words=tap-6-4-down", first_prompt),
+    ("/?house=castle-1&words=cat-2-7-right", "There's no such house."),
+    ("/?words=cat-2-7-right", first_prompt),
+  )
+  player = looking_at(open_tab(address), 0)
+  expect player.title() == "Catnap" and player.words_read().is_empty()
+  expect player.prompt() == message and player.tab.address() == "/?house=1"
+}
+
+// The visitor has read POO in house 6.
+fn with_own_word() -> Player {
+  player = start_at(5)
+  player.drag((2, 6), (4, 6))
+  player
+}
+
+test "looking at a link, whether it fits or not, leaves the visitor's own words alone" {
+  set_time_limit(5m)
+  player = with_own_word()
+  player.tab.visit("/?house=6&words=pat-6-4-down")
+  expect player.words_read() == ["POO →"] and player.prompt() == dont_fit
+  player.tab.visit(each(two_words, way_out))
+  looking_at(player.tab, 5).tap(0, 0)
+  player.press("h")
+  player.reload()
+  expect player.words_read()[..2] == ["TAP ↓", "LOOPS ←"]
+  expect looking_at(open_tab("/?house=6"), 5).words_read() == ["POO →"]
+  expect player.open_house(2).open_house(5).words_read() == ["POO →"]
+}
+
+test "reading on, Undo and Restart each make what's listed the visitor's own" {
+  set_time_limit(5m)
+  player = with_own_word()
+  player.tab.visit("/?house=6&words=tap-6-4-down")
+  _ = looking_at(player.tab, 5)
+  step = each("read", "z", "r", "r z")
+  if step == "read" { player.drag((5, 6), (1, 6)) } else { player.press(step) }
+  expect player.tab.address() == "/?house=6"
+  player.reload()
+  expect player.words_read().join(", ") == match step {
+    "read" => "TAP ↓, LOOPS ←"
+    "r z" => "TAP ↓"
+    else => ""
+  }
+}
+
+test "a win that was sent shows the cat out and earns nothing, but one that's finished counts" {
+  set_time_limit(120s)
+  player = looking_at(open_tab(way_out), 5)
+  player.tab.reload()
+  expect player.words_read() == ["TAP ↓", "LOOPS ←", "TOO ↓"] and player.prompt() == were_sent
+  expect player.tab.is_visible("Next house") and player.tab.is_disabled("Hint")
+  player.tab.click("Houses")
+  expect player.tab.texts(css(".street small"))[5] == "3 words"
+  player.tab.click(css(".street button", showing: "6. Back Stairs"))
+  expect player.words_read().is_empty() and player.tab.address() == "/?house=6"
+  player.tab.visit(two_words)
+  looking_at(player.tab, 5).drag((1, 4), (1, 6))
+  expect player.prompt() == "Out in 3 words, and still asleep."
+  player.tab.click("Houses")
+  expect player.tab.texts(css(".street small"))[5] == "★ Out in 3"
 }

@@ -14,7 +14,11 @@ import ./selection as selecting { Selection }
 import ./sound
 
 pub var house_id = address.house() else progress.last_opened()
-pub var played = progress.kept_turns(@house_id)
+
+// A link's words stay in the address, and aren't saved over the player's own, until they're changed.
+var sent = address.sent_turns()
+
+pub var played = if @sent.is_empty() { progress.kept_turns(@house_id) } else { @sent }
 var history = history_of(@played)
 var selection = Selection.idle
 
@@ -24,8 +28,8 @@ pub var cursor: Spot? = none
 // Why the last line was refused, until the player does something else.
 pub var refusal: Refusal? = none
 
-// The link that opened the page named no real house, and the player hasn't done anything since.
-pub var is_link_broken = address.house_name() is not none and address.house() is none
+// What there is to say about the link that opened the page, until the player does something.
+pub var link_notice = address.notice()
 
 pub var hint: Hint? = none
 
@@ -59,15 +63,18 @@ tested claim if @hint?.revealed() is some(line) { letters_on(@house, line) is no
 // Space presses at the cursor, so that's where the page has to be showing what a press would do.
 tested claim if @cursor is some(spot) and @selection is :marked(_, pointer) { pointer == spot }
 
+// The address never has other words than those that are listed, or a reload would lose the place.
+tested claim @sent.is_empty() or @sent == @played
+
 // The house of a link counts as opened.
 task record_link {
   if address.house() is some(id) and id != progress.last_opened() { progress.record_visit(id) }
 }
 
 task keep_address {
-  restart on @house_id, router.url
+  restart on @house_id, @sent, router.url
 
-  address.show(@house_id)
+  address.show(@house_id, @sent)
 }
 
 fn turn_if_read() -> Turn? {
@@ -94,7 +101,7 @@ pub fn press(spot: Spot) {
   if @is_falling and @played.last() is some(last) { advance(duration(last)) }
   if @is_won { return }
   @refusal = none
-  @is_link_broken = false
+  @link_notice = none
   @selection.press(@house, spot)
   if @selected is some(line) { sound.letter(line.length) }
 }
@@ -173,6 +180,7 @@ pub fn open_level(id: HouseId) {
   tidy()
   progress.catch_up()
   @house_id = id
+  @sent = []
   @played = progress.kept_turns(id)
   @cursor = none
   @history = history_of(@played)
@@ -181,6 +189,7 @@ pub fn open_level(id: HouseId) {
 
 // Call this only after a change, or a key that does nothing could erase another tab's words.
 fn keep_words() {
+  @sent = []
   progress.record_words(@house_id, if @is_won { [] } else { words_of(@played) })
 }
 
@@ -196,7 +205,7 @@ fn history_of(kept: [Turn]) -> History<List<Turn>> {
 fn tidy() {
   @selection = :idle
   @refusal = none
-  @is_link_broken = false
+  @link_notice = none
   @hint = none
   @seconds = long_ago
 }

@@ -65,6 +65,10 @@ pub fn Player.shown_row(self, y: Int) -> Text {
   List.filled_by(width, x => @shown_at(F64(x), F64(y))).join("")
 }
 
+pub fn Player.shown_rows(self) -> List<Text> {
+  List.filled_by(@id.level().sketch.lines().size, y => @shown_row(y))
+}
+
 fn Player.shown_at(self, x: F64, y: F64) -> Text {
   // The cat's glow tints the near edge of a block that's above it.
   if [0.35, -0.35].any(dy => @color(x - 0.2, y + dy) == cream) { return "o" }

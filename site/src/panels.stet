@@ -81,7 +81,7 @@ pub view Controls(on.houses, on.rules) {
 
 pub view Prompt(on.houses) {
   <div class="prompt">
-    <p role="status" class.is-refusal={game.refusal is not none or game.is_link_broken}>
+    <p role="status" class.is-refusal={game.refusal is not none or game.link_notice?.is_refusal == true}>
       {message()}
     </p>
     if game.is_won and not game.is_falling {
@@ -97,7 +97,7 @@ pub view Prompt(on.houses) {
 }
 
 fn message() -> Text {
-  if game.is_link_broken { return "There's no such house." }
+  if game.link_notice is some(notice) { return notice.message }
   if game.preview is some(next) { return wording.promise(next) }
   if game.selected is some(line) { return "{wording.spelled(game.house, line)}…" }
   if game.refusal is some(reason) { return wording.refusal(reason) }

@@ -24,7 +24,7 @@ var uncopied: Text? = none
 pub action copy_link() {
   skip if running
 
-  link = address.link_to(game.house_id)
+  link = address.link_to(game.house_id, [])
   if await Copier.copy_text(link) is :copied {
     toasts.show("Link copied.", kind: :success, duration: 3s)
   } else {
