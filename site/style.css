@@ -20,6 +20,7 @@ body {
   grid-template:
     "masthead stage" auto
     "story    stage" 1fr
+    "send     stage" auto
     "controls stage" auto
     "controls prompt" auto / min(22rem, 38%) minmax(0, 1fr);
   height: 100dvh;
@@ -145,8 +146,17 @@ canvas:focus-visible {
   padding: 0 0 2rem 2rem;
 }
 
+.send {
+  grid-area: send;
+  margin: 0 0 0.5rem 2rem;
+}
+
 .controls button {
   grid-column: span 4;
+}
+
+.controls button,
+.send {
   min-height: 2.75rem;
   padding: 0 0.4rem;
   border-color: rgb(255 255 255 / 0.16);
@@ -162,7 +172,8 @@ canvas:focus-visible {
   font-size: 0.7rem;
 }
 
-.controls button:hover:enabled {
+.controls button:hover:enabled,
+.send:hover {
   background: rgb(255 255 255 / 0.18);
 }
 
@@ -317,5 +328,42 @@ dialog.modal h2 {
     height: 3rem;
     padding: 0;
     font-size: 0.7rem;
+  }
+
+  /* A row of its own would move the house, or hide the words. */
+  .send {
+    place-self: start end;
+    width: 4.5rem;
+    margin: 0.25rem 0.5rem -0.5rem 0;
+    padding: 0;
+    font-size: 0.7rem;
+    white-space: normal;
+  }
+
+  .send svg {
+    display: none;
+  }
+}
+
+/* So Send goes beside a heading, which always leaves room for it. Upright, that's the house's. */
+@media (max-aspect-ratio: 1 / 1), (max-width: 35rem) {
+  .send {
+    grid-area: story;
+  }
+
+  .story h2 {
+    padding-right: 4.25rem;
+  }
+}
+
+/* On its side, the house's heading scrolls, so it's the game's. */
+@media (aspect-ratio > 1 / 1) and (width > 35rem) and (max-height: 36rem) {
+  .send {
+    grid-area: masthead;
+  }
+
+  h1 {
+    padding-right: 4.25rem;
+    font-size: 1.05rem;
   }
 }

@@ -60,6 +60,11 @@ view WordsRead() {
 }
 
 pub view Controls(on.houses, on.rules) {
+  if not game.played.is_empty() {
+    <button class="send" on.click={share.copy_link(game.played)}>
+      <Icon name={icons.send}/>"Send these words"
+    </button>
+  }
   <div class="controls">
     <button disabled={not game.can_undo} on.click={game.take_back()}>
       <Icon name={icons.undo_2}/>"Undo"
@@ -71,7 +76,7 @@ pub view Controls(on.houses, on.rules) {
       <Icon name={icons.lightbulb}/>"Hint"
     </button>
     <button on.click={on.houses()}><Icon name={icons.house}/>"Houses"</button>
-    <button on.click={share.copy_link()}><Icon name={icons.share_2}/>"Share"</button>
+    <button on.click={share.copy_link([])}><Icon name={icons.share_2}/>"Share"</button>
     <button on.click={on.rules()}><Icon name={icons.book_open}/>"Rules"</button>
     <button aria-pressed={sound.is_on} on.click={sound.toggle()}>
       <Icon name={if sound.is_on { icons.volume_2 } else { icons.volume_x }}/>"Sound"
@@ -81,7 +86,10 @@ pub view Controls(on.houses, on.rules) {
 
 pub view Prompt(on.houses) {
   <div class="prompt">
-    <p role="status" class.is-refusal={game.refusal is not none or game.link_notice?.is_refusal == true}>
+    <p
+      role="status"
+      class.is-refusal={game.refusal is not none or game.link_notice?.is_refusal == true}
+    >
       {message()}
     </p>
     if game.is_won and not game.is_falling {

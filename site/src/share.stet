@@ -1,9 +1,10 @@
-// Sending the open house to a friend.
+// Sending the open house to a friend, at its start or with the words that are listed.
 import browser
 import widgets/toasts
 import ./address
 import ./game
 import ./modal { Modal }
+import ./rules/turn { Turn }
 
 // A test's browser never refuses to copy, so the clipboard is behind a port that a test can fake.
 pub port Copier {
@@ -21,10 +22,10 @@ pub BrowserCopier is Copier {
 // The link that the browser wouldn't copy.
 var uncopied: Text? = none
 
-pub action copy_link() {
+pub action copy_link(turns: List<Turn>) {
   skip if running
 
-  link = address.link_to(game.house_id, [])
+  link = address.link_to(game.house_id, turns)
   if await Copier.copy_text(link) is :copied {
     toasts.show("Link copied.", kind: :success, duration: 3s)
   } else {

@@ -1,5 +1,6 @@
 import test_tabs { css, open_tab, wait }
-import ./helpers { looking_into, start_in }
+import ./catalog { HouseId }
+import ./helpers { Player, looking_at, looking_into, start_at, start_in }
 
 test "a shared link opens the house at its start for a friend, and then follows them"
     with test_tabs {
@@ -45,5 +46,91 @@ test "all seven buttons fit in a small window" with test_tabs {
     for place in 1..=7 {
       expect not tab.overflows_horizontally(css(".controls button:nth-child({place})"))
     }
+  }
+}
+
+const send = "Send these words"
+
+// Presses the button, and returns the copied link from its last slash on.
+fn copied_by(player: Player, button: Str) -> Text {
+  player.tab.click(button)
+  link = player.tab.copied() else panic("nothing was copied")
+  "/{link.cut_last('/').1 else panic("it isn't a link")}"
+}
+
+test "listed words can be sent, and a friend sees the house at rest as the sender has it"
+    with test_tabs {
+  set_time_limit(5m)
+  player = start_at(5)
+  expect not player.tab.is_visible(send)
+  at_start = player.shown_rows()
+  player.drag((6, 4), (6, 6))
+  player.drag((5, 6), (1, 6))
+  link = copied_by(player, send)
+  expect link == "/?house=6&words=tap-6-4-down.loops-5-6-left"
+  expect player.tab.is_visible("Link copied.") and player.tab.address() == "/?house=6"
+  expect copied_by(player, "Share") == "/?house=6"
+  (rows, compass) = (player.shown_rows(), player.compass())
+  player.tab.click("Restart")
+  expect not player.tab.is_visible(send) and rows != at_start
+
+  // The first look comes before a replayed fall could have ended.
+  friend = looking_at(open_tab(link, browser: "friend"), 5)
+  expect friend.shown_rows() == rows and friend.compass() == compass
+  wait(2s)
+  expect friend.shown_rows() == rows and friend.prompt() == "These words were sent to you."
+  expect copied_by(friend, send) == link and copied_by(friend, "Share") == "/?house=6"
+}
+
+test "a friend can play on, and send on during a fall" with test_tabs {
+  set_time_limit(120s)
+  link = "/?house=villa-12&words=moth-1-5-right.awl-7-6-right"
+  friend = looking_into(open_tab(link), :new(:villa, 12))
+  expect friend.compass().contains("→ Kitchen") and friend.compass().contains("→ Greenhouse")
+  friend.press("h h")
+  expect friend.prompt() == "Read ATE, going to the left."
+  friend.hold((8, 7), (6, 7))
+  friend.tab.pointer_up()
+  expect copied_by(friend, send) == "{link}.ate-8-7-left" and friend.prompt() == "ATE ←"
+}
+
+test "a win can be sent, and the keys still play after the button is pressed" with test_tabs {
+  set_time_limit(120s)
+  player = start_at(0)
+  player.drag((2, 7), (4, 7))
+  expect copied_by(player, send) == "/?house=1&words=cat-2-7-right"
+  player.press("z right right space right right space")
+  expect player.words_read() == ["CAT →"]
+}
+
+test "on the smallest phone, words are sent by a link that's shown if it can't be copied"
+    with test_tabs, Copier = RefusingCopier {} {
+  set_time_limit(120s)
+  tab = start_in(:new(:mansion, 365)).tab
+  tab.resize(320, 568)
+  looking_into(tab, :new(:mansion, 365)).drag((5, 9), (8, 9))
+  expect not tab.overflows_horizontally(css("html"))
+  expect not tab.overflows_horizontally(css(".words-read"))
+  tab.click(send)
+  expect tab.value(css("dialog input")).ends_with("/?house=mansion-365&words=wick-5-9-right")
+  expect not tab.overflows_horizontally(css("dialog"))
+}
+
+test "in any window, the button is in view, and neither covers nor moves anything" with test_tabs {
+  set_time_limit(5m)
+  id = each(HouseId.new(:mansion, 365), :original(2))
+  tab = start_in(id).tab
+  for (width, height) in [(320, 568), (568, 320), (700, 600), (768, 1024), (1280, 800)] {
+    tab.resize(width, height)
+    player = looking_into(tab, id)
+    before = tab.bounding_boxes(css("canvas, .controls button"))
+    player.read(player.way_out()[0])
+    expect tab.bounding_boxes(css("canvas, .controls button")) == before
+    box = tab.bounding_box(send)
+    expect 0.0 <= box.x and box.x + box.width <= F64(width)
+    expect 0.0 <= box.y and box.y + box.height <= F64(height)
+    expect not before.any(other => other.overlaps(box)) and not tab.overflows_horizontally(send)
+    expect not tab.bounding_box(css(".note")).overlaps(box)
+    player.press("r")
   }
 }
