@@ -15,7 +15,8 @@ import ./sound
 
 pub var house_id = address.house() else progress.last_opened()
 
-// A link's words stay in the address, and aren't saved over the player's own, until they're changed.
+// A link's words stay in the address, and aren't saved over the player's own, until they're
+// changed.
 var sent = address.sent_turns()
 
 pub var played = if @sent.is_empty() { progress.kept_turns(@house_id) } else { @sent }

@@ -50,6 +50,8 @@ pub fn read_again(start: House, kept: [KeptWord]) -> List<Turn> {
 
   var played = List<Turn>()
   for i, it in kept {
+    invariant is_game(start, played)
+    invariant if i < kept.size { is_half_played(start, played) }
     invariant every turns: List<Turn> {
       if is_game(start, turns) and are_words_of(kept, turns) { identical(played, turns[..i]) }
     }
@@ -85,7 +87,7 @@ spec fn is_half_played(start: House, turns: [Turn]) -> Bool {
   is_game(start, turns) and every turn in turns { not turn.fall.house.is_cat_out() }
 }
 
-spec fn are_words_of(kept: [KeptWord], turns: [Turn]) -> Bool {
+pub spec fn are_words_of(kept: [KeptWord], turns: [Turn]) -> Bool {
   kept.size == turns.size and every i, turn in turns {
     kept[i].word == turn.word
       and kept[i].column == turn.line.start.x
