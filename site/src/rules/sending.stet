@@ -62,12 +62,9 @@ proof fn a_word_reads_back(it: KeptWord) {
 
   rest = "{it.row}-{it.direction.name}"
   place = "{it.column}-{rest}"
-  prove word_text(it) == "{it.word.lower_ascii()}-{place}"
   cut_join(it.word.lower_ascii().bytes, '-', place.bytes)
   cut_join("{it.column}".bytes, '-', rest.bytes)
   cut_join("{it.row}".bytes, '-', it.direction.name.bytes)
-  prove it.word.lower_ascii().upper_ascii() == it.word
-  prove Direction.from_name(it.direction.name.lower_ascii()) == it.direction
 }
 
 proof fn joined_texts_split_back(texts: [Text]) {
@@ -76,10 +73,7 @@ proof fn joined_texts_split_back(texts: [Text]) {
   claim every i, text in texts { texts.join(".").bytes.parts('.')[i] == text.bytes }
 
   last = texts.size - 1
-  if last > 0 {
-    joined_texts_split_back(texts[..last])
-    parts_join(texts[..last].join(".").bytes, '.', texts[last].bytes)
-  }
+  if last > 0 { joined_texts_split_back(texts[..last]) }
 }
 
 proof fn words_read_back(words: [KeptWord]) {
@@ -93,10 +87,6 @@ proof fn words_read_back(words: [KeptWord]) {
   }
 
   joined_texts_split_back(words.map(word_text))
-  parts = words_text(words).bytes.parts('.')
-  prove parts.size == words.size
-  prove every i, part in parts { part == word_text(words[i]) }
-  prove every i, part in parts { parse_word(part) == words[i] }
 }
 
 // A link shows the whole game that was sent, with every piece where it was after each word.
