@@ -26,8 +26,8 @@ There are 365 each of cottages, villas and mansions, with 3, 4 and 5 rooms, and 
 
 ### Links
 
-- The address names the open house, as `?house=villa-12` or `?house=6`, and adds nothing to the browser's history. Share copies that link, or shows it if the browser refuses. It holds nothing else.
-- A link without words opens its house with the visitor's own words, and that's then the last house opened. Capitals don't matter.
+- The address names the open house, as `?house=villa-12` or `?house=6`, and adds nothing to the browser's history. Share copies that link and nothing more, or shows it if the browser refuses.
+- A link opens its house, with the visitor's own words unless it sends some, and that's then the last house opened. Capitals don't matter.
 - An address without a house opens the last one opened. So does one whose house doesn't exist, such as a bare `?house=`, and the page says so until you do something in the house.
 
 ### Sent words
@@ -43,6 +43,7 @@ There are 365 each of cottages, villas and mansions, with 3, 4 and 5 rooms, and 
 ### Half-played houses
 
 - Each house keeps the words that were read in it, and where. After a reload, or on coming back from another house, it stands as it was left, with those words listed. It's at rest, with no fall replayed and no sound.
+- Words that were sent aren't kept until you change them, as said above.
 - A word is kept as soon as it's read, even if the page is closed during its fall.
 - Undo takes kept words back one at a time, down to the start. What Undo and Restart leave is what's kept. A Restart can't be undone after leaving the house or reloading.
 - Kept words count toward the score like any others.
@@ -84,6 +85,11 @@ These hold for saving, and for links:
 - Adding a win changes no score under any other title. If it took the par or more, the house's best is then the lower of that win and the best before.
 - What a link calls a house is read back as that same house, and reading any other name never panics.
 
+These hold for the words in a link:
+
+- Whatever they are, reading them ends and never panics. The result is no words, or else a real game from the house's start, with one turn for each word in the link, and none after the cat is out.
+- The words that are written for a game, won or not, read back as that very game, with every piece in the same square. That takes the blocks to have capital letters, and no column or row to be negative, which is tested for every game in every house.
+
 The claims are written with a few of the code's own definitions. Directions, reading order, the square below and which squares are solid each have a claim of their own, which spells them out. Reading a room's gravity has none, and is tested.
 
 ### Where the proofs stop
@@ -94,7 +100,7 @@ The claims are written with a few of the code's own definitions. Directions, rea
 - They don't cover the solver, so the hints and each house's par are only tested. So is all that's said above of what a new house is like.
 - They don't say which line is shown for a pointer, so that's only tested.
 - They begin with a list of kept words, or a table of scores. Writing those to the browser and reading them back are only tested. So is the fact that no two houses share a title.
-- They begin with a house's name in a link. Getting that into and out of the address is only tested.
+- They begin with a house's name and its words in a link. Getting those into and out of the address is only tested. So are the exact way that words are written, which ones count as badly written, and that the page as a whole opens for any link.
 - They don't cover the rest of the page, which chooses what to play and what to show.
 
 ### Tested
@@ -105,15 +111,17 @@ They also go to every position that a player can reach in the fourteen houses. T
 
 All 1,095 new houses are held to the rules above, one by one, in catalog.tests. The model finds each one's par and a first word that leaves no way out, and agrees on the words and falls at every position that can be reached. A checksum fails if any house changes.
 
-No test times the page. Each new house has at most 400 possible games, which is tested, and keeps a hint quick. By hand, in Chromium, a link opened in under a second, and every mansion opened and gave its first hint in under a tenth. So there's no wait for the page to speak of. With all 1,095 half played, Houses opened in half a second.
+No test times the page. Each new house has at most 400 possible games, which is tested, and keeps a hint quick. By hand, in Chromium, a link opened in under a second, and every mansion opened and gave its first hint in under a tenth. So there's no wait for the page to speak of. With all 1,095 half played, Houses opened in half a second. A link with 100,000 words still opened the page.
 
 For every turn in the fourteen, and in random houses, the replay is sampled 250 times a second. No piece's square is over another's, or over a wall or a stair. That leaves out the tilt of a moving piece, whose outline may brush its neighbor's.
 
-After each event of a page test, four claims in game.stet check that the words played are a chain of real turns, that a selection or a hint lies on blocks, and that a marked word follows the cursor. The page doesn't check those as it runs.
+After each event of a page test, five claims in game.stet check that the words played are a chain of real turns, that a selection or a hint lies on blocks, that a marked word follows the cursor, and that any words held for the address are the ones listed. The page doesn't check those as it runs.
 
 Kept words are compared with the model in random houses, with and without damage. In the page they're tried through random mixes of words, Undo, Restart, reloads and visits, and with damaged text, two tabs and a full device.
 
-Dragging, tapping and keys, Undo, saved progress, Houses, links, Share, the replay's timing and what's drawn have ordinary tests. So does the rule that the order in which pieces are listed changes nothing. A browser's refusal to copy is faked.
+Every game that can be played in any of the 1,109 houses is written as a link and read back. In the page, a friend's canvas is compared with the sender's, and links are tried with a win, with bad words, and over the visitor's own words. No test listens for the silence as one opens.
+
+Dragging, tapping and keys, Undo, saved progress, Houses, links, Share, where the buttons fit, the replay's timing and what's drawn have ordinary tests. So does the rule that the order in which pieces are listed changes nothing. A browser's refusal to copy is faked.
 
 The tests check the Sound button, but nobody has listened to the sounds.
 
@@ -130,7 +138,7 @@ The tests check the Sound button, but nobody has listened to the sounds.
 
 ## The code
 
-In site/src, rules/ has the game and its claims, with rules/beats.stet saying what a fall has to look like. picture/ draws the canvas, levels.stet has the fourteen houses, and catalog.stet names those and the new ones. game.stet holds the state, progress.stet saves it, address.stet keeps the address, and app.stet puts the views together. The fourteen's floor plans were drawn by hand, and most of their letters were placed by a search that isn't part of this project. If you add a word or change a house, levels.tests and catalog.tests check the houses again. proofs/ keeps the proofs that took a long search.
+In site/src, rules/ has the game and its claims, with rules/beats.stet saying what a fall has to look like, and rules/sending.stet how a link writes words. picture/ draws the canvas, levels.stet has the fourteen houses, and catalog.stet names those and the new ones. game.stet holds the state, progress.stet saves it, address.stet keeps the address, and app.stet puts the views together. The fourteen's floor plans were drawn by hand, and most of their letters were placed by a search that isn't part of this project. If you add a word or change a house, levels.tests and catalog.tests check the houses again. proofs/ keeps the proofs that took a long search.
 
 The new houses are in site/src/houses, one to a line, as rules/packing.stet describes. They came from builder/, which isn't part of the page. It draws a plan, plays it with blank blocks, writes words along the way out, and keeps the house if it's a real puzzle:
 
