@@ -63,9 +63,10 @@ These hold for one turn, in any house:
 - No two pieces ever share a square, and none is ever inside a wall or a stair. Only the cat can be in the front door.
 - Each move is one square long, and goes the way of the room that it starts in.
 - A fall goes in beats, and a piece moves at most once in each. Of the pieces that are ready, the highest always moves next, and then the leftmost.
-- So no two pieces pass through each other. A piece that's free to fall never loses a square to one that comes later in that order, or waits over one that stays empty. It's free unless it's been caught circling, or rests on something solid.
+- No two pieces pass through each other.
+- Unless it's been caught circling, a piece never waits over an empty square that it could enter, and never loses that square to a piece that comes later in the order.
 - No piece moves on from its first repeated square, and no other piece is left in midair.
-- The frames that the page is given show the start and then each beat, follow the pieces' trails, and end at the final house. Pieces don't overlap in any of them.
+- A fall is handed to the page as frames: the start, and then the house after each beat. They show every move and end at the final house, and pieces don't overlap in any of them.
 - Every turn ends, and none panics.
 
 These hold for choosing a word, unless the code panics:
@@ -73,35 +74,33 @@ These hold for choosing a word, unless the code panics:
 - Letting go of two or more blocks chooses just the line that's shown, and letting go chooses nothing otherwise.
 - If a line of two or more blocks is shown from a tapped letter to the pointer, a press there takes hold of that same line.
 
-These hold for working out a house from its kept words, whatever they are:
+These hold for kept words and for a link's words, however damaged they are:
 
-- The result is what reading those same words, in the same places and order, gives from the house's start, or else it's the start.
-- The words of a real game that left the cat in always give that whole game back.
-- None of those words gets the cat out, and working it out always ends and never panics.
+- Reading them again always ends, and never panics.
+- They give either the house's start, or the game in which all of them are read in order. They never give just part of it.
+- No word is read after the cat is out, and kept words never get it out.
+- A game that left the cat in comes back whole from its kept words.
+- Any game, won or not, comes back whole from its link's words, with every piece in the same square. This assumes capital letters on the blocks and no negative column or row, which is only tested.
 
-These hold for saving, and for links:
+These hold for saving, and for a house's name in a link:
 
-- Putting one house's words in the list that's saved leaves just those words under its title, and changes none under any other.
-- Adding a win changes no score under any other title. If it took the par or more, the house's best is then the lower of that win and the best before.
-- What a link calls a house is read back as that same house, and reading any other name never panics.
-
-These hold for the words in a link:
-
-- Whatever they are, reading them ends and never panics. The result is no words, or else a real game from the house's start, with one turn for each word in the link, and none after the cat is out.
-- The words that are written for a game, won or not, read back as that very game, with every piece in the same square. That takes the blocks to have capital letters, and no column or row to be negative, which is tested for every game in every house.
-
-The claims are written with a few of the code's own definitions. Directions, reading order, the square below and which squares are solid each have a claim of their own, which spells them out. Reading a room's gravity has none, and is tested.
+- Saving a house's words replaces the ones under its title, and changes none under any other.
+- A win changes no score under any other title. If it took the par or more, the house's best is then the lower of that win and the best before.
+- A house's name in a link is read back as that same house, and no name causes a panic.
 
 ### Where the proofs stop
 
-- They begin with a house and a word list. Building those from the sketches and from words.txt is only tested.
-- They say when a line is refused, but not which reason is given.
-- They end at the frames, and say nothing of what's drawn, or of how pieces slide from one frame to the next.
-- They don't cover the solver, so the hints and each house's par are only tested. So is all that's said above of what a new house is like.
-- They don't say which line is shown for a pointer, so that's only tested.
-- They begin with a list of kept words, or a table of scores. Writing those to the browser and reading them back are only tested. So is the fact that no two houses share a title.
-- They begin with a house's name and its words in a link. Getting those into and out of the address is only tested. So are the exact way that words are written, which ones count as badly written, and that the page as a whole opens for any link.
-- They don't cover the rest of the page, which chooses what to play and what to show.
+All of these are only tested:
+
+- **Reading a word again.** The proofs for kept and sent words take on trust that a word is accepted and played just as it was the first time. One small helper does that, `try_play` in rules/resuming.stet, and it has no claim.
+- **Looking up a room's gravity, or a house's saved words or best.** The claims use the same lookups as the code, so they could share a mistake. Directions, reading order, the square below and which squares are solid are shared too, but each has a claim that spells it out.
+- **The houses and the word list.** That includes building them from the sketches and words.txt, what a new house is like, and that no two houses share a title.
+- **Hints, and each house's par.**
+- **Which line is shown for a pointer,** and which reason is given when a line is refused.
+- **What's drawn,** and how pieces slide from one frame to the next.
+- **When the page saves, and what.** That includes writing to the browser and reading back, that looking at a link leaves your own words alone, and that a sent win earns no score.
+- **The address.** That includes getting a house and its words into and out of it, exactly how words are written, which ones are badly written, and that the page opens for any link.
+- **The rest of the page,** which chooses what to play and what to show.
 
 ### Tested
 
