@@ -28,3 +28,42 @@ None of these breaks a stated rule, but each could cost a player something. The 
 ### What's called proved
 
 The claims about kept and sent words define a real game by `try_play`, which is also what reads those words again, and has no claim. In a scratch copy where it refused every upward word, all 17 claims in resuming.stet and sending.stet still passed. The committed helper is right.
+
+## 2027-01-08, second review, at 191fb34
+
+**One bug found.** It's rare, since it starts with a save that fails, but it loses scores and words.
+
+### The bug
+
+**After one failed save and a visit in another tab, a tab stops saving, and doesn't say so.**
+
+1. In a fresh browser, open `?house=1`, and fill the site's storage. In the console: `for (let n = 1 << 23; n; n >>= 1) try { localStorage.junk = (localStorage.junk ?? "") + "x".repeat(n) } catch {}`
+2. Read CAT. The page rightly says "Your changes couldn't be saved on this device." Press Dismiss. On a phone you have to, since the notice covers all seven buttons.
+3. Make room again, with `delete localStorage.junk`.
+4. Open `?house=6` in a second tab, and close it.
+5. In the first tab, solve houses 2, 3 and 4. Houses says "You've solved 4 of 14." Reload.
+
+**The right answer:** houses 2, 3 and 4 are still solved, since the browser had room when they were won. Failing that, the page says that it isn't saving. README.md says that the browser keeps your fewest words, that "A word is kept as soon as it's read", and that "If the browser can't save, the page says so".
+
+**What it did:** no notice came after step 2, and after the reload Houses says "You've solved 0 of 14." Without step 4, or without the failed save, all four are kept.
+
+Words are lost in the same way. Read TAP in house 6 with the storage full, dismiss the notice, and make room. Read LEMON in house 3 in a second tab, and then LOOPS in the first. No notice shows, and a reload opens house 6 at its start. A word that the first tab read in house 7 was lost too.
+
+### What was tried
+
+This review looked where the first didn't, on the built page in Chromium, with a new model of the rules.
+
+- All 1,109 houses, won at par by drags, off-center taps or keys, with reduced motion, in four windows, three with fractional pixel ratios. In all 5,534 positions, each letter was drawn on the model's square. Each run of 365 kept all its stars, in a heap of under 6 MB.
+- Every position that can be reached, in the model, searched for rude words.
+- A full storage together with a second tab, a frozen tab's scores, and scores after Back.
+- The focus and the dialogs: a held Enter, Caps Lock, a win behind a dialog, a dialog that opens under a finger, and a double tap in Houses.
+- Odd text in the word search and in a house's number, the notes played with Sound on and off, and twenty windows from 320 by 256 to 2560 by 1300.
+
+### For the owner to decide
+
+The first review's six questions are still open. None of these breaks a stated rule.
+
+1. **Some houses spell slurs and swear words.** Villa 249 starts with WOG, Mansion 326 with WOP and Mansion 83 with NIG, each reading downward. Two words that the builder means to keep out can be reached by leaving Hint's way, and read left to right: see `?house=villa-33&words=get-2-5-down.lob-8-6-up.sis-2-6-right` and `?house=villa-287&words=put-6-3-left.gut-4-3-down`. Choose one, and the page prints it in its refusal. README.md says that a house never changes, so is this worth an exception?
+2. **"Link copied." can cover "Send these words".** At 320 by 568, read TAP in house 6, scroll down to Share, and press it. For three seconds, a tap where Send is lands on the toast, and the clipboard still has the link without words.
+3. **A screen reader isn't told where a hint is.** Hint says "Start at the green S.", and then "Read STEEP, going to the right." Neither gives a column or row, and the cursor doesn't move there.
+4. **After a click on a won house, Enter doesn't go on.** Read CAT in house 1, and click the house to skip the fall. The focus is on the canvas, and the arrows and Enter do nothing.
