@@ -1,6 +1,6 @@
 import random
 import test_tabs { css, open_blank_tab, open_tab, wait }
-import ./helpers { Player, looking_at, start_at, start_in }
+import ./helpers { Player, looking_at, start, start_at, start_in }
 import ./levels
 import ./rules/agreement { Twins, reading_of }
 import ./rules/grid { Line }
@@ -251,4 +251,45 @@ test "through any mix of words, Undo, Restart, reloads and visits, a house is as
   }
 
   expect comebacks >= 3
+}
+
+const not_saved = "Your changes couldn't be saved on this device."
+
+// Does this with the device full, dismisses the notice, and makes room again.
+fn while_full(player: Player, steps: fn()) {
+  player.tab.set_storage_full(true)
+  steps()
+  expect player.tab.is_visible(not_saved)
+  player.tab.click("Dismiss")
+  player.tab.set_storage_full(false)
+}
+
+test "a win is kept once there's room, though a save failed and another tab has opened since" {
+  set_time_limit(120s)
+  var player = start()
+  while_full(player, () => player.drag((2, 7), (4, 7)))
+  looking_at(open_tab("/?house=6"), 5).tab.close()
+  player = player.open_house(2)
+  read_lemon(player)
+  player.drag((7, 4), (7, 1))
+  player.reload()
+  expect standings(player)[..3] == ["★ Out in 1", "1 word", "★ Out in 2"]
+}
+
+test "a word is kept once there's room, and so are the words that another tab has saved since" {
+  set_time_limit(120s)
+  player = start_at(5)
+  while_full(player, () => read_tap(player))
+  read_lemon(looking_at(open_tab("/?house=3"), 2))
+  read_loops(player)
+  player.reload()
+  expect player.words_read() == ["TAP ↓", "LOOPS ←"]
+  expect player.open_house(2).words_read() == ["LEMON →"]
+}
+
+test "if there's still no room after the notice is dismissed, the next word brings it back" {
+  set_time_limit(120s)
+  player = start_at(5)
+  while_full(player, () => read_tap(player))
+  while_full(player, () => read_loops(player))
 }
