@@ -293,3 +293,95 @@ test "if there's still no room after the notice is dismissed, the next word brin
   while_full(player, () => read_tap(player))
   while_full(player, () => read_loops(player))
 }
+
+// What's on the device for a house, which is all that a reload would find.
+data Stored { words: List<Text>, best: Int? }
+
+fn stored_for(player: Player, id: HouseId) -> Stored {
+  lines = player.tab.stored(:local, if id is :original(_) { "words" } else { "new-words" }) else ""
+  scores = json.decode<Progress>(player.tab.stored(:local, "progress") else "\{}").fewest_words
+  Stored {
+    words: words_in(from_lines(lines) else [], id.title())
+      .map(kept => "{kept.word} {kept.direction.arrow}"),
+    best: scores.get(id.title()),
+  }
+}
+
+// Reads the next word of the way out, or else undoes one. Returns what has to be kept of that.
+fn play_on(player: Player, goes_back: Bool) -> Stored {
+  (way, done) = (player.way_out(), player.words_read().size)
+  if done == way.size or (goes_back and done > 0) {
+    player.press("z")
+  } else {
+    player.read(way[done])
+  }
+
+  listed = player.words_read()
+  if listed.size == way.size {
+    Stored { words: [], best: way.size }
+  } else {
+    Stored { words: listed, best: none }
+  }
+}
+
+fn Stored.has(self, change: Stored) -> Bool {
+  @words == change.words and (change.best is none or @best == change.best)
+}
+
+test "as two tabs play and the device fills and empties, a change is kept or the page says so" {
+  set_time_limit(10m)
+  houses: List<HouseId> = [:original(2), :original(3), :new(:cottage, 1)]
+  var rng = random.new(each(1, 2, 3)), is_full = false, recoveries = 0
+  var players: List<Player> = [start_at(2), looking_at(open_tab("/?house=4"), 3)]
+
+  // Each tab's last words for a house, if they weren't kept and nobody has saved that house since.
+  var refused = Map<(Int, HouseId), List<Text>>()
+  for _step in 0..40 {
+    who = rng.below(2)
+    if rng.chance(0.25) {
+      is_full = not is_full
+      for player in players { player.tab.set_storage_full(is_full) }
+    }
+
+    before = houses.map(id => stored_for(players[who], id))
+    next = houses[rng.below(houses.size)]
+    var change: Stored? = none
+    if next != players[who].id and rng.chance(0.3) {
+      players[who] = match next {
+        :original(index) => players[who].open_house(index)
+        :new(size, number) => players[who].open_number(size, number)
+      }
+
+      expect players[who].words_read()
+        == (refused.get((who, next)) else stored_for(players[who], next).words)
+    } else {
+      change = play_on(players[who], rng.chance(0.2))
+    }
+
+    player = players[who]
+    is_told = player.tab.is_visible(not_saved)
+    expect is_full or not is_told
+    if is_told { player.tab.click("Dismiss") }
+    for i, id in houses {
+      now = stored_for(player, id)
+      expect before[i].best is none or now.best == before[i].best
+      if id == player.id and change is some(made) {
+        expect now.has(made) or is_told
+        if now.words == made.words {
+          _ = refused.swap_remove((who, id))
+        } else {
+          refused[(who, id)] = made.words
+        }
+      } else if now.words != before[i].words {
+        expect refused.get((who, id)) == now.words
+      }
+
+      if now.words != before[i].words {
+        if refused.has((1 - who, id)) or refused.has((who, id)) { recoveries += 1 }
+        refused.retain((key, _) => key.1 != id)
+      }
+    }
+  }
+
+  expect recoveries >= 1
+}
