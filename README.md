@@ -49,7 +49,12 @@ There are 365 each of cottages, villas and mansions, with 3, 4 and 5 rooms, and 
 - Kept words count toward the score like any others.
 - A house that was left with the cat out opens at its start.
 - So does one whose kept words can't all be read there in order, or would get the cat out. That may happen when a house or the list changes, or the saved data is damaged. It costs and earns no score, and the other houses keep their words.
-- If two tabs play the same house, the one that changed it last has its words kept. If the browser can't save, the page says so, and keeps the words until it's closed.
+- If two tabs play the same house, the one that changed it last has its words kept.
+
+### Saving
+
+- A win or a word is saved if there's room for it, whatever failed before. That leaves what other tabs have saved for other houses.
+- If the browser can't save one, the page says so, each time, and keeps it until it's closed. It's tried again after that tab's next save that works, unless another tab has since saved other words for that house.
 
 ### Proved
 
@@ -116,7 +121,7 @@ For every turn in the fourteen, and in random houses, the replay is sampled 250 
 
 After each event of a page test, five claims in game.stet check that the words played are a chain of real turns, that a selection or a hint lies on blocks, that a marked word follows the cursor, and that any words held for the address are the ones listed. The page doesn't check those as it runs.
 
-Kept words are compared with the model in random houses, with and without damage. In the page they're tried through random mixes of words, Undo, Restart, reloads and visits, and with damaged text, two tabs and a full device.
+Kept words are compared with the model in random houses, with and without damage. In the page they're tried through random mixes of words, Undo, Restart, reloads and visits, and with damaged text, two tabs and a full device. Two tabs also play at random while the device fills and empties, and after each step the change is saved or the page has just said that it isn't.
 
 Every game that can be played in any of the 1,109 houses is written as a link and read back. In the page, a friend's canvas is compared with the sender's, and links are tried with a win, with bad words, and over the visitor's own words. No test listens for the silence as one opens.
 
@@ -145,8 +150,9 @@ The new houses are in site/src/houses, one to a line, as rules/packing.stet desc
 
 Those files are the houses now, so don't make them again. The builder picks from the word list, and one more word would change all that it prints. If a new word gives a house a shortcut, catalog.tests fails, and either the word or that house has to give way.
 
-The page uses Stet's look, icons, dialog, shortcuts, toasts and extra/undo. Only "Link copied." is a toast, since the other messages describe the house as it stands and shouldn't fade. It leaves out:
+The page uses Stet's look, icons, dialog, shortcuts, toasts and extra/undo. Only "Link copied." and a failed save are toasts, since the other messages describe the house as it stands and shouldn't fade. It leaves out:
 
 - tooltips, since every button has a label;
 - combobox, since nothing is picked from the word list, and a house's number is just typed;
+- a storage slot's own saving and notice, except for Sound, since after a failure a slot stops hearing other tabs, and says so only once;
 - extra/gestures, since the house doesn't pan or zoom.

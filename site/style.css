@@ -211,6 +211,16 @@ canvas:focus-visible {
   --toasts-inset: 0.5rem 0.5rem auto auto;
 }
 
+/* An error stays, so it goes over the game's name, clear of a dialog's Close. */
+.toasts:has([data-kind="error"]) {
+  --toasts-inset: 0.5rem auto auto 0.5rem;
+}
+
+/* It has a Dismiss button of its own. */
+.toast[data-kind="error"] [aria-label="Dismiss"] {
+  display: none;
+}
+
 dialog.modal {
   width: min(50rem, 100vw - 1.5rem);
   max-width: none;

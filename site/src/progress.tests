@@ -1,5 +1,5 @@
 import random
-import test_tabs { css, open_blank_tab, open_tab, wait }
+import test_tabs { becomes_true, css, open_blank_tab, open_tab, wait }
 import ./helpers { Player, looking_at, start, start_at, start_in }
 import ./levels
 import ./rules/agreement { Twins, reading_of }
@@ -292,6 +292,36 @@ test "if there's still no room after the notice is dismissed, the next word brin
   player = start_at(5)
   while_full(player, () => read_tap(player))
   while_full(player, () => read_loops(player))
+}
+
+test "words that weren't saved go with the next save, unless another tab has changed that house" {
+  set_time_limit(120s)
+  (player, other) = (start_at(5), looking_at(open_tab("/?house=6"), 5))
+  while_full(player, () => {
+    read_tap(player)
+    read_lemon(player.open_house(2))
+  })
+
+  // This leaves house 6 as it was before TAP, but it's the later change.
+  other.drag((2, 6), (4, 6))
+  other.press("z")
+  player.open_house(0).reload()
+  expect player.open_house(2).words_read() == ["LEMON →"]
+  expect player.open_house(5).words_read().is_empty()
+}
+
+test "a win that wasn't saved counts in its tab, and the notice goes once it's saved" {
+  set_time_limit(120s)
+  player = start()
+  player.tab.set_storage_full(true)
+  player.drag((2, 7), (4, 7))
+  player.tab.store(:local, "progress", `{"fewest_words":{"Either Way":1}}`)
+  expect standings(player)[..2] == ["★ Out in 1", "★ Out in 1"] and player.tab.is_visible(not_saved)
+  player.tab.set_storage_full(false)
+  player.tab.click("Next house")
+  expect becomes_true(2s, () => not player.tab.is_visible(not_saved))
+  player.reload()
+  expect standings(player)[..2] == ["★ Out in 1", "★ Out in 1"]
 }
 
 // What's on the device for a house, which is all that a reload would find.
