@@ -5,6 +5,7 @@ import sha256
 import ./hints
 import ./rules/agreement { Twins, reading_of }
 import ./rules/model { Model, Outcome, Square }
+import ./rules/sending { turns_from }
 
 // Each of the 1,095 houses in turn.
 fn each_house() -> (HouseSize, Twins) {
@@ -172,6 +173,31 @@ fn game_count(now: Twins) -> Int {
 test "a new house has few games, and their words and falls are all the model's" {
   set_time_limit(10m)
   expect game_count(each_house().1) <= 400
+}
+
+// These are written backward, and are looked for both ways round.
+const rude_words = "GAF GGIN KKK PAJ NOOC CIPS EKIK IZAN EPAR CUF KUF TNUC TIHS TULS TAWT MUC KCID KCOC GIN GOW POW DIY ZAPS"
+
+fn is_rude(house: Model) -> Bool {
+  var rows = List.filled(house.floor.size, List.filled(house.floor[0].size, u8('.')))
+  for thing in house.things { rows[thing.square.1][thing.square.0] = thing.mark }
+  columns = List.filled_by(rows[0].size, x => rows.map(row => row[x]))
+  (rows + columns).any(
+    run => rude_words.words()
+      .list()
+      .any(word => run.contains(word) or run.reversed().contains(word))
+  )
+}
+
+test "Villa 249 starts politely, and two links that were rude no longer are" {
+  (number, words) = each(
+    (249, ""),
+    (33, "get-2-5-down.lob-8-6-up.sis-2-6-right"),
+    (287, "put-6-3-left.gut-4-3-down"),
+  )
+  var now = twins_of(:new(:villa, number))
+  for sent in turns_from(now.house, words) { now = now.after(sent.line) }
+  expect not is_rude(now.model)
 }
 
 // If this fails, somebody's link now opens a different house.
