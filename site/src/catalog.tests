@@ -200,6 +200,21 @@ test "Villa 249 starts politely, and two links that were rude no longer are" {
   expect not is_rude(now.model)
 }
 
+fn can_turn_rude(house: Model) -> Bool {
+  is_rude(house)
+    or (not house.is_won() and house.words().any(word => can_turn_rude(house.read(word).after)))
+}
+
+test "no house, new or old, spells anything rude in any position that a player can reach" {
+  set_time_limit(10m)
+  expect by_title.keys().filter(title => can_turn_rude(twins_of(by_title[title]).model)) == []
+}
+
+test "a rude word is seen in each direction and inside a run, but not across the basket" {
+  expect is_rude(Model(each("ADIYA ppppp", "YID ppp", "D p\nI p\nY p", "Y p\nI p\nD p"), Map()))
+  expect not is_rude(Model(each("DI@Y pppp", "DI.Y pppp", "DI pp\nY. pp"), Map()))
+}
+
 // If this fails, somebody's link now opens a different house.
 test "the new houses are the ones that were first published" {
   levels = HouseSize.all.flat_map(size => size.houses()).map(id => id.level())
