@@ -14,15 +14,24 @@ The page is written in Stet, whose pages are experimental. It has only been trie
 
 ### New houses
 
-There are 365 each of cottages, villas and mansions, with 3, 4 and 5 rooms, and pars of 3, 4 and 5. A size and a number are the same house for everyone, always.
+There are 365 each of cottages, villas and mansions, with 3, 4 and 5 rooms, and pars of 3, 4 and 5. A size and a number are the same house for everyone, always, with one exception that's given below.
 
 - Each has one basket, one front door and some stairs. Each room is in one piece, and doorways join them all. With its walls, it's at most 12 squares wide and 11 high.
 - It starts at rest, with the cat inside, and with rooms that don't all fall the same way. Its par is the fewest words that get the cat out, and some first word leaves no way out.
 - The way out that Hint gives changes the gravity of at least two rooms, and uses a word that can't be read anywhere at the start.
 - No two have the same floor plan. Among the first hundred of a size, no word is in more than fifteen of Hint's ways out.
+- No position that a player can reach spells a slur or swear word from the list in builder/puzzles.stet, in any direction, even inside a longer run. That's true of the fourteen too. Letters that pass each other during a fall don't count.
 - It plays as any house does, and shows your best. "Next house" opens the next number, and 365 ends as house 14 does.
 - Houses says how many of each size are solved, and how many have a star. A size's button opens its lowest unsolved number, and is disabled once there's none. Its field takes the digits of a number from 1 to 365, with any spaces around them or zeros in front.
 - Houses lists the half-played new houses, and marks those of the fourteen. A house counts as half played if it would open with words listed.
+
+The exception is the 26 houses that could spell such a word, each of which has had one letter changed:
+
+- Cottages 29, 42, 141 and 216
+- Villas 14, 33, 88, 113, 147, 237, 249, 287, 298 and 355
+- Mansions 21, 83, 125, 134, 167, 180, 224, 267, 309, 312, 326 and 364
+
+A best from before still counts. Words that were kept or sent before may no longer fit.
 
 ### Links
 
@@ -113,7 +122,7 @@ rules/model.tests is a slow, plain version of the game that shares no code with 
 
 They also go to every position that a player can reach in the fourteen houses. There the words and the falls are the model's, and a hint either starts a shortest way out or undoes just enough words. Every house starts at rest, and the model finds the par that it states.
 
-All 1,095 new houses are held to the rules above, one by one, in catalog.tests. The model finds each one's par and a first word that leaves no way out, and agrees on the words and falls at every position that can be reached. A checksum fails if any house changes.
+All 1,095 new houses are held to the rules above, one by one, in catalog.tests. The model finds each one's par and a first word that leaves no way out, and agrees on the words and falls at every position that can be reached. It also looks for the rude words at every such position, in all 1,109 houses. A checksum fails if any house changes.
 
 No test times the page. Each new house has at most 400 possible games, which is tested, and keeps a hint quick. By hand, in Chromium, a link opened in under a second, and every mansion opened and gave its first hint in under a tenth. So there's no wait for the page to speak of. With all 1,095 half played, Houses opened in half a second. A link with 100,000 words still opened the page.
 
@@ -144,11 +153,11 @@ The tests check the Sound button, but nobody has listened to the sounds.
 
 In site/src, rules/ has the game and its claims, with rules/beats.stet saying what a fall has to look like, and rules/sending.stet how a link writes words. picture/ draws the canvas, levels.stet has the fourteen houses, and catalog.stet names those and the new ones. game.stet holds the state, progress.stet saves it, address.stet keeps the address, and app.stet puts the views together. The fourteen's floor plans were drawn by hand, and most of their letters were placed by a search that isn't part of this project. If you add a word or change a house, levels.tests and catalog.tests check the houses again. proofs/ keeps the proofs that took a long search.
 
-The new houses are in site/src/houses, one to a line, as rules/packing.stet describes. They came from builder/, which isn't part of the page. It draws a plan, plays it with blank blocks, writes words along the way out, and keeps the house if it's a real puzzle:
+The new houses are in site/src/houses, one to a line, as rules/packing.stet describes. They came from builder/, which isn't part of the page. It draws a plan, plays it with blank blocks, writes words along the way out, and keeps the house if it's a real puzzle that never spells anything rude:
 
     stet run builder/main.stet -- 4    # prints 365 villas; the mansions take a few minutes
 
-Those files are the houses now, so don't make them again. The builder picks from the word list, and one more word would change all that it prints. If a new word gives a house a shortcut, catalog.tests fails, and either the word or that house has to give way.
+Those files are the houses now, so don't make them again. The builder no longer prints the same ones, since it now refuses more, and one more word on the list would change all that it prints. If a new word gives a house a shortcut, catalog.tests fails, and either the word or that house has to give way.
 
 The page uses Stet's look, icons, dialog, shortcuts, toasts and extra/undo. Only "Link copied." and a failed save are toasts, since the other messages describe the house as it stands and shouldn't fade. It leaves out:
 

@@ -22,7 +22,7 @@ pub fn is_puzzle(house: House, par: Int) -> Bool {
     and is_varied(house, way)
     and way.any(step => firsts.all(first => first.word != step.word))
     and 2 * firsts.count(first => solve(first.fall.house) is none) >= firsts.size
-    and ([house] + way.map(step => step.fall.house)).all(it => is_polite(it))
+    and stays_polite(house)
 }
 
 // Nothing is about to fall, the cat is inside, and the rooms disagree.
@@ -41,8 +41,13 @@ pub fn is_varied(start: House, way: [Turn]) -> Bool {
 }
 
 // Blocks mustn't happen to spell these. They're written backward, since every direction is tried.
-const unwelcome =
-  "GAF GGIN KKK PAJ NOOC CIPS EKIK IZAN EPAR CUF KUF TNUC TIHS TULS TAWT MUC KCID KCOC"
+const unwelcome = "GAF GGIN KKK PAJ NOOC CIPS EKIK IZAN EPAR CUF KUF TNUC TIHS TULS TAWT MUC KCID KCOC GIN GOW POW DIY ZAPS"
+
+// A player may leave Hint's way, so this tries every game.
+fn stays_polite(house: House) -> Bool {
+  is_polite(house)
+    and (house.is_cat_out() or turns_from(house).all(next => stays_polite(next.fall.house)))
+}
 
 fn is_polite(house: House) -> Bool {
   not house.pieces.any(

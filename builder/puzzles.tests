@@ -28,3 +28,9 @@ test "blocks that spell something unwelcome, either way round, aren't polite" {
   expect not is_polite(build("A{each("KUF", "FUK")}@ ppppp", []))
   expect is_polite(build("AKU@F ppppp", []))
 }
+
+test "a house doesn't stay polite if any word leads to something unwelcome" {
+  house = build("DICATY@ ppppppp", [(:parlor, :left)])
+  expect is_polite(house) and not stays_polite(house)
+  expect stays_polite(build("DOCATY@ ppppppp", [(:parlor, :left)]))
+}

@@ -215,13 +215,28 @@ test "a rude word is seen in each direction and inside a run, but not across the
   expect not is_rude(Model(each("DI@Y pppp", "DI.Y pppp", "DI pp\nY. pp"), Map()))
 }
 
-// If this fails, somebody's link now opens a different house.
-test "the new houses are the ones that were first published" {
-  levels = HouseSize.all.flat_map(size => size.houses()).map(id => id.level())
-  described = levels.map(level => {
+// Each of these had one letter changed, since it could spell something rude.
+table mended(size: HouseSize) -> List<Int> {
+  :cottage => [29, 42, 141, 216]
+  :villa   => [14, 33, 88, 113, 147, 237, 249, 287, 298, 355]
+  :mansion => [21, 83, 125, 134, 167, 180, 224, 267, 309, 312, 326, 364]
+}
+
+fn checksum(of_mended: Bool) -> Text {
+  ids = HouseSize.all
+    .flat_map(size => size.houses())
+    .filter(id => id is :new(size, number) and mended(size).has(number) == of_mended)
+  described = ids.map(id => {
+    level = id.level()
     downs = level.gravity.map(((room, way)) => "{room.name} {way.name}")
     "{level.title}\n{downs.join(", ")}\n{level.sketch}\n"
   })
 
-  expect codec.hex(sha256.sha256(described.join("")))[..16] == "a4fdd048b0be881f"
+  codec.hex(sha256.sha256(described.join("")))[..16]
+}
+
+// If this fails, somebody's link now opens a different house.
+test "the new houses are the ones that were first published, or mended since" {
+  expect checksum(false) == "cc817c5ca3c8733a"
+  expect checksum(true) == "27841b64395ff832"
 }

@@ -37,3 +37,15 @@ test "the last mansion can be played on a phone without the house moving, and en
   tab.click("See all houses")
   expect tab.has_text(css("dialog"), "You've solved 0 of 14.")
 }
+
+test "a best from before a house was mended still counts, and its old link opens" {
+  set_time_limit(120s)
+  tab = start_in(:new(:villa, 12)).tab
+  tab.store(:local, "progress", `{"fewest_words":{"Villa 33":4}}`)
+  tab.visit("/?house=villa-33&words=get-2-5-down.lob-8-6-up.sis-2-6-right")
+  player = looking_into(tab, :new(:villa, 33))
+  expect tab.texts(css(".note")) == ["★ Your best is 4 words."]
+  player.press("r")
+  player.follow_hints()
+  expect player.prompt() == "Out in 4 words, and still asleep."
+}

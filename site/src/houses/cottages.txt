@@ -26,7 +26,7 @@ pd,ll,gu ###########/#pppppp####/#ppLppp=####/#ppEpppgOgAgKg!/#pMpEpB==gLggRg#/#
 pl,ku,gr ##########/##==gggggS#/#pLp==gggNgC#/#pEpppgggOgO#/#pIpKpSppgg@gD#/#p#####gP##/#kkDkAkTkkkkE!/#=kkkkkk=#/##########
 ku,lr,al ##########/####=aLaTaa#/####==aAaa#/#l==##aTaO##/#lll@kEkGkTkEkE!/#lllW==kkkU#/#=lllS==kk#/##########
 ku,al,gu #####!#####/#####aCaBaa=#/#####aRaAaJaT=#/#gNg@gSgIaRa=kk#/#gNgLg#aOaJ=kk#/#ggg#=kOkkk#/#ggg#=kGkk=#/###########
-pd,ld,au ###########/##lll#aTaOaYaL#/#llllRlaOaTa=#/#llllE#aNa==#/#lIl@####a###/#=pJppppppp!/#==pOppSpPpApZ=#/###########
+pd,ld,au ###########/##lll#aTaOaYaL#/#llllRlaOaTa=#/#llllE#aNa==#/#lIl@####a###/#=pJppppppp!/#==pOppSpPpApE=#/###########
 pr,au,gl ###########/###aTa@aaVaAaNaS#/###aaAaaaaa#/###=aaaaaa#/####a####a#/!pppYpYpL==gg#/#pppLpA==gAgGg#/#=pppPgNgAgPgEg#/###########
 kl,lr,ad ###########/####aa#kkk#/####aa#kGkk#/#==aRaaaCkAkTk#/#l==aaU#kYkk#/#l@lSlIaLaEaNkTkk#/#lll==#kMkEk#/#llllPlOkHkk=#/#######!###
 pu,ll,ad ###########/#pDpFpBppaaaaT#/#pUpUpR==aaaaG#/#p@pN==#a#a##/#ppBlAlRlVlElRll!/#==lAlHlllll#/###########
@@ -39,7 +39,7 @@ pd,ld,gr #########/#ggggggEgL#/!ggEgLgLgAgF=#/#l=##g###/#l==pppp#/#lNllpOppBp#/#
 pr,lu,au ##########/#aaEa@aG#####/#=aSaPaA#####/#==aEaaaa=#/#lM=aP##a###/#lTlUlO=pppp#/#llMlGlpppSpE#/#=lll==ppD#/##!#######
 kd,ll,gl ##########/#lElLll#####/#lEll=#####/#l########/#g@gEgFgAggkk#/#gNgEgTg==kk#/#gPgLg==kkIk!/#gg==kTkRkLkK#/##########
 kd,ar,gu ##########/#aaaaaa@aAaB#/#aaaaaaLaAaY#/#a####aL#aE#/!kkkgAgSggWgA#/#kkSk==ggg#/#=kLkkP==g=#/##########
-lu,ar,gd ##########/####aaaaHaG#/####=aaaOaI#/#l@lClAlaaaTaN#/#lPlElR=g=aa#/#llR==g==aH#/#llgggg==#/#==gSgTgPgOg=#/#####!####
+lu,ar,gd ##########/####aaaaHaE#/####=aaaOaI#/#l@lClAlaaaTaN#/#lPlElR=g=aa#/#llR==g==aH#/#llgggg==#/#==gSgTgPgOg=#/#####!####
 pd,lu,ar ###########/#llPlAlaaaaaW#/#lll==aaDaIaD#/#lllpppaaRa@#/#llpppEpA==a#/#==ppMpPpDp==#/#=pppMpApSpSp=#/######!####
 pl,al,gd ##########/####aNaOaTa=#/#==aSaNaa==#/#pTpYa@aaagg#/#pp====gg#/#ppppggggT#/#pAp==gCgggO#/#===gMgJgIgVgE#/#######!##
 pd,kd,gl ###########/#g@gTgg==kkk#/#gUgg==kkkk#/#gRggkkkkkH=#/#gN==kGkkkU==#/#g=###k####/!pMpppppCppp#/#=pNpOpRpPpAppY=#/###########
@@ -138,7 +138,7 @@ kd,lr,gl ###########/#gGgOgOg######/#gGggg######/#g@gSgAk######/#g=kkkllll#/#==k
 pl,au,gr ########!##/##pp==aaLaAaY#/#p@pLpppaaaaL#/#pKpHppp==aaA#/#pSpApYpp===a#/#pApGppp=gE=a#/#ppppgggggE#/#=p==gggggL#/###########
 kd,lr,au ##########/####=a@aaPaR#/#llllaaaaO#/#lllL=k=aaD#/#lllGkTkkaa#/#lS=kkAkkE==#/#==kkSkkRk=#/#=kkkSkLkEkEkK#/######!###
 kr,ld,gu ##########/#####gNgBgOgG#/#####gIgTgg!/#####gSggl#/#kkkkgP=llU#/#kkIkS#==llJ#/#kkkkElSll@lB#/#kk==lEllY=#/##########
-kr,ar,gu #########/####aaaWaE#/#=aaaa@aE=#/#=aG##aa##/#gUgEkkkkMkN!/#gUgL==kGkIkA#/#gggI==kkL#/#gggLggkkP#/#########
+kr,ar,gu #########/####aaaWaE#/#=aaaa@aE=#/#=aG##aa##/#gUgEkkkkMkN!/#gUgL==kSkIkA#/#gggI==kkL#/#gggLggkkP#/#########
 kd,lr,ar #####!####/#aaaaaRkUkk#/#aaSaG==#kk#/#aaA==lH#kk#/#aaW=llI#kkT#/#=llll#kkA#/#=llllD#kkO#/#lllllFlRkOk@#/##########
 kr,lu,al ###########/#kkkNk@aSaPaaa#/#=kkkT==aaa#/#==kkCkN==aOa#/###kOkU###aR##/!lSllOlDlOlGlAl=#/#=llllTll==#/###########
 kr,ll,ad ######!###/#kkkTaWaaaa#/#kkk=aEaAaa#/#kkkS=l@aCaOaD#/#kkNkP=lOlJ=aE#/#k=lAlIll==#/#==lTlTlll=#/##########
@@ -213,7 +213,7 @@ pu,ld,ad ###########/##l#==aYaaa#/##l#pS==aaa#/#ll#pNpU==aa#/#lllSpPpApOpRaFa@#/
 kd,lr,gr ###########/####gAgG==kk#/!ggggEgKkEkkk#/#ggNgG===kkk#/#ggU==lE=kTkFkO#/#gglllPl@lU=kO#/#==lllDlAlB==#/###########
 ku,al,gu ##########/#aRaaaaaaa#/#=aYaGaaaaa#/##aO#####aS#/#kTkUkCkS==gWgO#/#kIkkkDgAgRg@g#/#kTk==ggRg=#/##!#######
 pl,ku,al ######!####/####kNkOaMaaa#/#kSkTkIkN#aUaTaa#/#kkkLk@kMaa=p#/#kkkk#a==p#/#kkkk#==pNp#/#kkkk#=pSpp#/#kkkkkOpppp#/###########
-pu,kr,gr ##########/#ggggI=####/#ggDgEgLpRpApTpS#/#ggC==pPppp#/#gB==##p#p!/#gT=kkkkkMkA#/#=kkkkkkEkZ#/#==kkkkDkHk@#/##########
+pu,kr,gr ##########/#ggggI=####/#ggDgEgLpRpApTpS#/#ggC==pPppp#/#gB==##p#p!/#gT=kkkkkMkA#/#=kkkkkkEkM#/#==kkkkDkHk@#/##########
 pl,kr,lu ##########/#p@p==kkkkA#/#pTpBppkkkT=#/#pHpTpp=kB==#/#pP####lL###/!llMlLlElEllEl#/#llTllMlll=#/##########
 pr,kl,ar ###########/##pppaRaIaEaLaB#/##pppT==aaaS#/##pppO==aaNaC#/#pp=kOkkkaa@#/#pB==kLkOkk==#/#==kGkSkEkkk=#/#####!#####
 pr,kd,gr ###########/#kkkkkkpppW#/#=kkkBkJ#pppE#/#=kkkLkA#ppp#/#ggWkPkEkW#pppF#/#gggA=k@kUppp#/#ggg==#pppN#/#=ggggpTpBpApG#/#######!###

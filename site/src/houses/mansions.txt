@@ -18,7 +18,7 @@ pl,kd,lu,au,gd ############/#ggg#aFaMaTaaH=#/#ggg#aBaaYaaE=#/#ggggaAaa=lRl@#/#gg
 pd,kl,lu,al,gu ###########/#pppppTaaaa#/#ppCp==aaa=#/#pEpO==###aT##/#pHpMkAkKkEk@kkk#/#pS=kMkRkkkkk#/#lM##k####kR#/!lAlXlMllA==gEgU#/#lllllgggYgG#/#lll==gggg#/###########
 pd,kl,ll,ad,gd ############/#aaaaaRkCkkll#/#aaaH=#kOk#ll#/#aaT==#kDk#ll#/#aL==ppBkGkkll#/#aA=pp#k###lD#/#pEpOpRp#ggOgFgg#/!pYpCpOpOpgKg@gEgL=#/############
 pu,kd,lu,ad,gl ############/#aaaaa#gMgMgCg#/#aOaaOaDaaDgIgg=#/##a##aA#gDg==#/#kJkkNpEpMpMgglUlY#/#kIkB#pOp#g@=lHl#/#kGkAkpppSlllDl#/#=kI#p==lll=#/####!#######
-pu,kr,ll,al,gu ############/#gGgIggKgIgNa@aHaa#/#ggggg#aCaaa#/##g##g#aA##aL#/#=kkkkE#pRpEpRp#/#==kkkE#pPpApp#/#lLlkkkkpEpDpp#/#lll=kkpTpSpp#/#lAll==#pNppp!/#lIllllppppp#/############
+pu,kr,ll,al,gu ############/#gGgIggKgIgNa@aHaa#/#ggggg#aCaaa#/##g##g#aA##aL#/#=kkkkE#pRpEpRp#/#==kkkE#pPpApp#/#lLlkkkkpEpDpp#/#lll=kkpTpSpp#/#lAll==#pTppp!/#lIllllppppp#/############
 pr,ku,ll,ad,gd #########!##/####aa#gggg#/####aaagggKg#/#=aGaaEa#gEgEgAg#/###a#a#kV=gYgU#/#lTlOlEll#kI==gP#/#lBlMlIlllkLkJ==#/#l#####kkPkL=#/#ppppppkkCk=#/#pppppD#kk@==#/############
 pd,kl,ld,ar,gu ######!#####/#ppaaaaaS####/#pp==aaaall#/#ppp==aaE#ll#/#pWpEpBpTpaaY#ll#/##pRpI##kT=#lTl#/#gSgAgUgCgEkkllAlW#/#gTggUgPgHkAk==lR#/#gggg#kBkk==#/#gggg#k@kkk=#/############
 pr,kd,lr,ad,gd ############/#aaaa==kkTll#/#aaaa=kk#llS#/#aa=kkkkP#llW#/#a==kkSkkSkll#/#a####k###lV#/#pp@pFpEgOggggg#/#ppUpA#gAgDgDggEgT#/#pppO#gPgAgSggTgE#/#########!##
@@ -80,7 +80,7 @@ pd,kl,ll,ar,gu ############/###kOk==aaaaR#/###kWkEkU==aaaR#/###kEkkkkaaa#/####k@
 pu,kd,lu,ar,gu ############/#lPlAlT#==aaaYaN#/#lAl@lFlgC==aaSaG#/#lllA#gFgO==aa#/#=ll#gEgHgEgaaL#/###l#gZggB#p=#/#kkk#gggE#p=#/#kkkkggggJpp#/#kkk#ggggpp#/#=kPkAkTggg#pp#/#########!##
 pl,kr,lu,ar,gd ############/##lKlTlOlE#aaaD##/#lSlRlAllElaa@aU=#/#lDlAlllP#aB#aO##/#lRllllkkRkEkNkT!/#lll==#kkkkE#/#lll=p##kH#k#/#llppp#gggg#/#==pHpppgggg#/#=pppp#ggWgR=#/############
 pu,ku,ld,al,gl ###########/##lll@aRaaaa#/##ll#aNaaaa#/#llPl#aAa####/#llElU#ggggg#/#lNlPlTlRgOgFgPgg#/##lI######gC#/!pNpTppS==kkk#/#ppAppPkLkYkk=#/#pp==kkHk==#/###########
-pu,kd,lu,ad,gu ######!#####/#llSlN#aaaaa=#/#lllI#aWaaaaW=#/#=llGlUaMaaaAgRgT#/#==lS#aYa=gDgOg#/###l##a=gEgNg#/#pTpTpp=k=ggg#/#pEppp=k==gg#/#pp=k@kGkkkgg#/#p==kRkOkUkNkD==#/############
+pu,kd,lu,ad,gu ######!#####/#llSlE#aaaaa=#/#lllI#aWaaaaW=#/#=llGlUaMaaaAgRgT#/#==lS#aYa=gDgOg#/###l##a=gEgNg#/#pTpTpp=k=ggg#/#pEppp=k==gg#/#pp=k@kGkkkgg#/#p==kRkOkUkNkD==#/############
 pr,kr,lr,au,gl ############/#kkkkkkHa@aWaa#/#=kkkOkE#aEaaa#/##k#kN##a####/#=ppppLpAgHgAgg#/#==pppO#gggg#/#l=pppOpLgYgUgg#/#lllpp#gAgMgPg#/#llll=#gLggg#/#llllTlIgPgPgg=#/#######!####
 pu,kr,ll,ad,gr ########!###/###aCaaaAlHlAll#/#=aaUaBa#lUll=#/##a####lWlElH=#/#kkkOkOk@lTlAlppN#/#kkkR==#==ppE#/#kkk=gC#=pPpp#/#kS=gggMgApLppp#/#==gggH#pppp#/#=gggTgO#ppp=#/############
 pl,kr,lr,ad,gd ############/##aa#kkkkEkAkG#/#aaa#kkkkkIkA#/#aaaRakkkkSkRkN#/#g=####kT#kE##/#g==lllllllN#/#gggllllll@lC#/#gAggg=####l#/!gTggIggFppppp#/#gXggTgRgA==pWpp#/############
@@ -122,7 +122,7 @@ pd,kd,lu,au,gu ############/#llAllTl#aBaIaNa#/#llRllAllMaAaXaa#/##lLl###aU####/#
 pr,ku,ll,ad,gu ############/##kAkkH#aaaaaL#/#=kkkOkOaaPaa=#/###kkW#a@##aA=#/#gLgOggggMggRlNl#/#gOggggg==lElU#/##g###==lMlMlY#/#pppppMlOlDlll!/#ppp==lSlOlPlSl#/############
 pl,ku,lr,au,gu ############/#kkNkWkOkaMaFaaRaY!/#kkkkN#aaaaaT#/#kkkk#aaaaa#/#pD=kk###a###/#pO==kkHgOgTggUgI#/#pTpE==#gRgTggg#/#ppp=###g#g#/#p@pCppplllTlB=#/#pIpApp#lllP==#/############
 pd,kl,lu,ar,gl ############/#gg#lT==aaaaP#/#gWgLgll=aUaZaAaP#/#ggglllAl=aTaP#/#gg#llll==a@#/#gA###l####a#/#kLkEkkkkkppEp!/#kEkLkFkAkk#pWpOp#/#=kKkkkk#pOpWpA#/############
-pd,kl,ll,ad,gu ############/#kGkLkUk#aaaaa#/#kEkkkkaaaWaOaC#/#kPkAkTkH##a####/#=kMk@kNklllll#/#==kk#lLlSlll#/###kIk##l####/#pppppgGgggIgM!/#ppRppp==gggN#/#pBpTpUpBpp==gg#/############
+pd,kl,ll,ad,gu ############/#kGkLkUk#aaaaa#/#kEkkkkaaaWaOaC#/#kPkAkTkH##a####/#=kMk@kNklllll#/#==kk#lLlSlll#/###kIk##l####/#pppppgSgggIgM!/#ppRppp==gggN#/#pBpTpUpBpp==gg#/############
 pd,ku,lr,al,gu ############/#kNkRkU#aBaSaaaa#/#kkkHkUaNaKaaaa#/#=kk######a#/#==kkNpp@pBpppL#/#lL=k#ppIpPppW=#/#lllO#pE######/#lll#gKgOgWgUggG!/#llTlN#gEgggg=#/#=lllgggg==#/############
 pr,kl,lr,au,gl #####!######/#####kNk#aNaEaT#/#lllT#kEk#aUaa#/#lllIlNkTk#aTaa#/#llYlI#kOkka=g#/##l##kJk#==gE#/#ppIpY#kk==gSgY#/#ppppFkOkOgggg#/#ppCpE#==gRg@gg#/############
 pl,kr,lu,ad,gu ############/#aaaaaAkkkPkAkS#/#aaRa==#=kkkA#/#aaPapp#==kkW#/#a==pEp#lIlSkk@#/#==pCpLpplClR==#/#=pRpEpFp#lllO=#/###pS###llllP!/#gAgLggOggUllll#/#ggggHg#llll#/############
@@ -131,7 +131,7 @@ pd,kd,lr,al,gd ############/#aWaaa#=gggg#/#aAaEaa#==ggg#/#aPa=k#llFgTgg#/#a==k#l
 pd,kr,lu,au,gl ###########/##aNaNaOaD==g##/#aYaOaBa@agggg#/#=aa==gDggg#/###a##gS##gF#/#==llGlIlLlSkkA!/#p=llElRlOlkk#/#ppplllG#kk#/#pppT==l#kGkO#/#pMpApTp==#kk#/###########
 pd,ku,ll,ar,gr ############/####aaaaE####/#=aaaaaaapp#/##a######pDp#/#lOlAlFlKllllpOp#/#=lAlEllll#pSpF#/###lZlE##l##pL#/#k@kEkWkkSggggAgY#/#kRkAkk#gggOgE=#/#=kEkk#gggT==#/######!#####
 pl,kd,lu,ad,gr ###########/#=aRaaa#ggRgA#/#==aaa#ggg#/#p=aaSaNaggOgE#/#pYpMp=###g##/#pEpp==kkkk#/#pPpUpYppkEkKkkE#/##pGp##==kFk@#/!llPllOlGlLlAkSkS#/#llllllEl==#/###########
-pu,ku,lu,al,gl ########!###/#aEa@aaaaaggg#/#=aAaNaaa#ggg#/##aG#####gRgg#/#kYkIkBkLkkIkAgDgg#/#kSkNkOkPkk#gAg=#/#kkkHkNkk#gR==#/###kLk###gN###/#lRlTll==pAppp#/#llllpApppp=#/############
+pu,ku,lu,al,gl ########!###/#aEa@aaaaaggg#/#=aAaNaaa#ggg#/##aS#####gRgg#/#kYkIkBkLkkIkAgDgg#/#kSkNkOkPkk#gAg=#/#kkkHkNkk#gR==#/###kLk###gN###/#lRlTll==pAppp#/#llllpApppp=#/############
 pd,kd,ld,au,gl ############/##==aWa@aAaaOgg#/##l==aMaPa#gg#/##ll=aaEaaBgAg#/#llllDlaa#gg#/#lllTlEl=a#gg#/#lMlE####k##g#/!pApTppVpEkkIkk=#/#pYpOpN==kDkUkG==#/############
 pu,ku,lr,ar,gr ############/#aaaa==#lllB#/#aaaE==kT#lIlPlU#/#aaaU=kTk#lllS#/#aY=kHkEk@kkDll=#/#==kkKkkkIlD==#/#=kkkCkk#lU=pP#/######k#pYpEpS#/#gggggggpBpp#/#gggggTgS#pp=#/#########!##
 pu,kr,lu,al,gr #!##########/#ggggWgOgMaGaIaa#/#gggOgA===aEaa#/#ggggLlMlPlDaa=#/#ggI==lGlUlT=a=#/#ggK=lllGl=kkT#/#=p@##l#l=kkI#/#=ppMpAp=kkkk#/#=ppMpIpkkkkE=#/############
@@ -164,7 +164,7 @@ pu,kl,ll,ad,gl ############/####==aaa###/#kTkkk==aaaa#/#=kOkNkkkaOaaa#/##k@#kF##
 pl,kl,lr,au,gl ############/#gg#aTaTaNa==k#/#gSggaSaAa==kOk#/#gKggaUaR==kEkk#/#gYg#aaNkkkkk#/##g#a##k##k#/#pGpppp#llllD#/#pCpTppp#lllHlO#/#=p@pGpOpplllUlE#/#==ppp#llElMlT#/########!###
 pd,kr,lr,ar,gd ############/#g==aaaa@aHaIaP#/#gggaaaaaaaM#/#gggEg=aaaaaA#/#ggIgPg==aaaaM#/#g##g##aC##a#/#lllHpSppppkTkE#/#llN#pIppp#kkN#/#ll#pPppp#kk#/#=l#pTpOpOpYpkP=#/#########!##
 pd,ku,ll,ad,gr ############/#ppp#=aaaaa#/#ppp#==aOaaa#/#ppp#kLkYaEaaTa#/#ppFp#kIkA==aYa#/#ppLpT#kkKk==a@#/#pTpEpDpkkkkL=aE#/#pI###k##k#gG#/!lMlllllggEgKgU#/#=lGlll#gggKgN#/############
-pd,ku,ld,al,gl ############/#aIaAaaa######/#aaaaa######/#a##aE#######/#ppppppkAkkkT#/#pppp==kkkkH#/#pP##p####kk#/#gWgEgDgG==llll#/!gNgIg==llNllElF#/#gNgIgl@lPlUlPllA=#/############
+pd,ku,ld,al,gl ############/#aIaAaaa######/#aaaaa######/#a##aE#######/#ppppppkAkkkT#/#pppp==kkkkH#/#pP##p####kk#/#gWgEgDgD==llll#/!gNgIg==llNllElF#/#gNgIgl@lPlUlPllA=#/############
 pu,kr,ll,ad,gu ############/#aaaagggMgHgOg@#/#=aaa==ggSggD#/###aLaY#==gggD#/#pPppEpMpIpT==gg#/#pRppEpNpppWpgg#/#p#####p#=g#/#lEl==kkkkFkIkG!/#lTlllkkkkBkEkO#/#=lll==kkkkG#/############
 pl,kl,lr,ar,gu ############/####aaaaNaTaD##/####=aaaaOaK##/########aPaR##/#ggHgCgNpIppppp#/#=gPgHg==p@pPpRp#/###g####pB#pO#/#llllOkYkPkkkk!/#=lllU==kLkIkTk#/############
 pu,ku,lr,ad,gr #!##########/#aaaa==#pTpApH#/#aaNaNaKgggpIpp@#/#aaT==ggW#pEppR#/#aI==#ggI#pppG#/#aL=l#gg#ppp#/#lOlUlR#ggL###p#/#llAlE#ggW#kGkk#/#llllgOgO#kTkk#/#=ll#gggkkk#/############
@@ -177,7 +177,7 @@ pd,ku,lu,ad,gu ###########/##g@gRgO#aaaa!/##gHgIgMgVaaWaa#/#gTggg#aaAaNaA#/#gF##
 pd,kd,lr,ar,gd ###########/#gggggSaaaaS#/#gggg#aaaa#/#ggNgA=##aW###/#ggU==#kkkk#/#g==llJkUkGk=#/#g=ll###k##/#llYlFlFlIpYppOpO!/#ll@lTlL#pAppT=#/#llMlSlE#pMpL==#/###########
 pd,kl,ld,al,gr ############/#ggYgPaEaRaKaVaA==#/#gg#aIaWaa==l#/#gg#a@aEaa=ll#/#ggL#aBa=llll#/#gg#a==lRlHll#/#gA##aE####l##/!pppp==kTkSkAkE#/#pppUpGp==kkk#/#=pNpUpSpppkk=#/############
 pl,kr,ll,ad,gl ############/##kkkkaSaaaa#/#kkkIkP#a@aOaaTaY#/!kkkIkP#aN#####/#gkkkEkAlClHlAll#/#gGg=kA#llll=#/#gOgP==##ll###/#gBgg=#pSpEppp#/#gggg#pNppp=#/#gTgOgggppp==#/############
-pl,ku,lr,ar,gr ############/#aaaaaaaE####/#aaaaaaa####/#aA####a#####/#kkOkP==lllllO#/#kkkAkklllPlUlB!/#k#k####llN##/#ggWgOgM==pApRpp#/#gggg@gOgOpEppp#/#gRgPgKgSgIgR==pp#/############
+pl,ku,lr,ar,gr ############/#aaaaaaaE####/#aaaaaaa####/#aA####a#####/#kkHkP==lllllO#/#kkkAkklllPlUlB!/#k#k####llN##/#ggWgOgM==pApRpp#/#gggg@gOgOpEppp#/#gRgPgKgSgIgR==pp#/############
 pu,ku,ll,ad,gl ############/#aaaa==pOpMpDp@#/#aPaRaaJppBpppAp#/###aAgI####pB##/#=gRgHgg#lNlll#/#==gAgBgglll=#/###gMgP##l#lT##/#=kOkkkIkTkkkkE!/#==kkkkkkk=#/############
 pu,ku,ll,al,gl #########!##/#aNaTaaa==#gg#/#aOaPaEaEa=pI#gWgI#/#aMaOaRaFppIpMpgg#/#l==pppKp#gR=#/#l==pppSp#g=#/#lLl==ppp#kkO#/#lAlTlElppppkk#/#lSlOll==p#kk#/#l@lClll==#k=#/############
 pr,kl,lr,ar,gl #########!##/###kM==aaaaa#/###kUkE==aaaaO#/###kMkkkaaaYaS#/#kBkUkSkkk==aN=#/#k@####k##a##/#llAlDgWgRgYgYgpp#/#llU#gOggg#ppA#/#ll#gLggg#ppR#/#lllEgBggggpp#/############
@@ -221,7 +221,7 @@ pu,kr,lr,ad,gr ############/#kkkL#aaaa==#/#kkkA#aaaaI=lL#/#kkkHk@aGaM=lLlIlT!/##
 pr,kr,lr,ad,gd ############/###aaaa#ggg#/###=aTaa#gUgRg#/#pppCaRaaSaTgIgCgK#/#ppA#lO=##gF###/#pp#llkkTkOkGk@#/#ppplNlO==kkk#/#ppA#llXlF==kk#/#=p#llllP==k#/####!#######
 pu,kr,lu,ad,gd ############/#aaaaLaapApApYp#/#aaaTaUaO#pUppp!/#g=#aA##pQ#p##/#gglGlOllTlS#kkB#/#gTg==llIl@lOkk#/#gEgg=llHl#kkB#/#gBgggg=llKkkR#/#=ggggA==#kS=#/############
 pl,ku,lu,al,gd #########!##/##pp#lLlJlaaa#/##pp#lBlU#aYaOaY#/##pIppl@lTlIaLaTaA#/#pNpEp#lBl#aH=kL#/#pWpIpGpll#==k#/#p###l#==kSk#/#ggNggggkkkk#/#ggYgAgS==kkkk#/############
-pu,kd,lr,al,gr ############/##gg@#==aaaa#/##ggG#pO==aMaa#/##gg#pWpH=aAaa#/#ggggpEpAppNaGa#/#=gggpppp=a#/###gH##p#p#l#/#kkkAkkk#lll#/#kkkSkUkkTkIlllS#/#kkEkHkOkkE#lYlN=#/########!###
+pu,kd,lr,al,gr ############/##gg@#==aaaa#/##ggG#pO==aMaa#/##gg#pWpH=aAaa#/#ggggpEpAppNaGa#/#=gggpppp=a#/###gH##p#p#l#/#kkkAkkk#lll#/#kkkSkUkkTkIlllS#/#kkEkHkOkkE#lYlE=#/########!###
 pr,ku,lu,ad,gr ############/#pppgT==aaaa#/#ppD#ggD=aEaaa#/#ppI#gggYgN=aa#/#ppD#ggggO==a#/#pS##gU##gD##aE#/#lPl@lYlUlSlAkUkCkEkR!/#llOlll#kkMkKk#/#lllll#kkkk#/############
 pd,kd,lr,ar,gr ############/#kkk==aaaaWaE!/#kkkkkaaaIaO=#/####k#p=aGaV=#/#==pXpppS==ggR#/#llRpIpp@pVpEgggE#/#ll==pS==gggP#/#lRlAlG===ggNgRgP#/#=lllgggFgAgDgU#/############
 pd,ku,ld,ad,gd ############/#ll#a#######/#ll#aaa#ggg#/#lXllSaaa#ggg#/#lYlM#aaaIggggP#/#lBlI#a==###gN#/#lOlN#a=ppk@kKkE#/!lDlIlpSpppkTkIkH#/#lY==pEpp#kkkS#/#==pMpAppR#kk=#/############
@@ -264,7 +264,7 @@ pd,ku,ld,ad,gl ############/#g@gAgOpp#aaaaO#/#gRgI#pp#aaa=#/#gAgLgpp#aaa=#/#gg#p
 pl,kd,ld,au,gl ############/#aAaaSa==llTll#/#aWaaaaallBll#/#a#####g=l=#/#g@gMgAgCgRgg=l=#/#gEgIggggggkk#/#gIgGgggg==kk#/#g####g=kkkG#/!pDpXpAp=kkkkkE#/#pIpppkTkkkBkAkL#/############
 pu,kl,ll,au,gr ####!#######/#aEaGaGll######/#aTaYall######/#aa#lVl######/#aa#lIll==gg#/#a##lTlIlggggE#/#kRkkl==gggEgO#/#kOkY#l=##gTgM##/#kSkR#ppWppEpOpRp#/#k@kkppCpppBp=#/############
 pd,kd,lu,ad,gr ###########/###aaaa####/###aaaDa####/###aaP=gD####/#kkk==gggTgA#/#kkWk==gggOgI#/#kkGkkkEggggL#/###kA####ggP#/#l@lBlLlIlppDppT!/#=lll#pYpOpUpB#/###########
-pl,kd,lu,ar,gd ############/#aaaaElAllHllLl@#/#aaaE===lGlllA#/#aaaY=kkllll#/#a=kkkkk=ll#/#aL=kkkBkk==l#/#pU#k###k##l#/#pTpSpO==ggBggg#/#pEpIpp==gUgggI#/#pNpIppppgSgSggD#/##########!#
+pl,kd,lu,ar,gd ############/#aaaaElAllHllLl@#/#aaaE===lSlllA#/#aaaY=kkllll#/#a=kkkkk=ll#/#aL=kkkBkk==l#/#pU#k###k##l#/#pTpSpO==ggBggg#/#pEpIpp==gUgggI#/#pNpIppppgSgSggD#/##########!#
 pr,kd,lr,au,gl ############/#kkk#aLaIaP#ll#/#kAkk#aaDaaOllP#/#=kkBkaaKa#ll#/###kI##=gO#ll#/#pppRpT==ggllI#/#ppWpU==gNg#ll#/!pp==gAgOg#llE#/#ppEgRgGgTgWggll@#/############
 pu,ku,lr,al,gl ############/####l==aPaGaa#/#llllllOaDaaa#/#=lll@lFlS==aNa#/#####lFlT###aI#/#kEkRkIkkVkEkBkIkGk!/#kkkLkkkkTkAkV=#/###k###k####/#gCgTgggppppp#/#gIgRggg==ppp#/############
 pd,kl,lr,ad,gl ############/##aaaaa#####/##aLaaaa#####/##=aaaTa#####/###aE##a#####/#lllMl@kGkOkLkCkk#/#=llVlI==kYkkk#/###llR#####kS#/!gTgNgLgEgpIppEppD#/#gPgg==pSpIpHp=#/############
@@ -306,10 +306,10 @@ pd,ku,lr,ad,gl #########!##/###aaaappp##/#aaaaa#pBppNp#/#=aaaPa#pOpApRp#/##a##a#
 pu,kd,lu,ad,gr ############/#==aaaa#ggg#/#lT=aHaaaaggg#/#lOlPlE=aa#ggg#/#lRlIlN==aaggOgD#/#llPl@lR=aE#ggEgN#/#l#l##pN#gL###/!kUkkkGkAppApp=#/#kFkkOkW#ppHp==#/############
 pd,kd,ld,al,gd ############/##kkkaaaaaa#/#kkk#aBaaaaa#/#kAkBk##aE#aS#a#/###k#ggTgg=l#/#pppN#ggAgg=l#/#pppYpIgSgIgNlKll#/#pGpUpR#gG==lRll!/#p@pTpT#==llSlHlY#/############
 pr,kd,lu,al,gl ############/#aHaaaalSlLlYl=#/#aBaaa#l@ll==#/##a#a#lPll=g#/#pppppl=gAgFgT#/#=pppL#l=gTgEg#/####pS#gRgCgWgg#/#kkkk#gLgOgEgg#/#kkAkkkVgOgWggg#/########!###
-pu,kr,ll,ad,gl ############/#aaaaaaMaagg#/#aYaaAaaWaAaGgOgNg#/##a#aG#==gUgCg#/#kkkkO==g@ggg#/#kkkMkWgCgRgAgWgLg#/#kkI=pN#g###g#/#kN==ppp#lLlAl!/#==pppp#lll#/#=pMpppppSll=#/############
+pu,kr,ll,ad,gl ############/#aaaaaaMaagg#/#aYaaAaaWaAaGgOgNg#/##a#aY#==gUgCg#/#kkkkO==g@ggg#/#kkkMkWgCgRgAgWgLg#/#kkI=pN#g###g#/#kN==ppp#lLlAl!/#==pppp#lll#/#=pMpppppSll=#/############
 pl,kr,lu,ar,gd ############/#kkS==aaaaaIaN#/#kkkkaaaaOaDaE#/#=kkkL==aaYa@aT#/##k####aB#aR##/#ggg#lAlOllllE!/#gPgggSllAllll#/#gSgg#l####l#/#=gCggKpIpTpppp#/#==g#pEpTpppp#/############
 pr,ku,ll,al,gd ############/#lLlLll#=aRaaa#/#lElll#==aAaa#/#lAlElllg=aaa#/#llll#ggg=a#/#lRlll#gNggR==#/#lEllllgTggIg=#/#lWlM#####gFgM##/!kOkIkkRkppTpUpCp@#/#kkkk#pppp=#/############
-pl,kl,ll,au,gr ############/##=aaEaFa@aapp#/##==aHaAaKa#pWp#/#gggaaNaLa#pAp#/#ggggaaa#pAp#/#ggSgAgP=aa#pp#/#ggP###kE##p##/#lMlAlRl#kTkPkkk#/#=lZlAlYlHkkkk=#/######!#####
+pl,kl,ll,au,gr ############/##=aaEaFa@aapp#/##==aHaAaKa#pWp#/#gggaaNaLa#pAp#/#ggggaaa#pAp#/#ggAgAgP=aa#pp#/#ggP###kE##p##/#lMlAlRl#kTkPkkk#/#=lZlAlYlHkkkk=#/######!#####
 pu,kd,lr,ad,gd ############/###lllllaaa#/###lllN==#aa#/#lllll=k#aTa#/#lllT=kkkkOaTaM#/#ll==kkk##aR#/#llkkk@kkCkLpEpA#/#l=#k#kO##pUpI#/#gggPgLggBggpWpP#/#=gUgSgEggAgD#pp#/#########!##
 pr,ku,ld,ad,gu ############/####aaaSgNgBgIg#/####aa#ggEgg#/#l==aWa#ggAgg#/#lSllaHaY#ggCg=#/#lTll==#ggH==#/#lIlNlllgIggpp#/#l@#lA###g=ppL#/#kHkOkTkIkkpppCpH!/#kkkk==pppEpG#/############
 pr,kd,lr,ar,gd ############/#aaaSaU#######/#aaaaaaUaDaAlBlH#/##a####==llU#/#ggggggRlllAlR#/#gggLgT==llKlHlT#/#g######llI##/#pppY==kkkkkT!/#ppppSp@kBkkBkG=#/############
@@ -323,7 +323,7 @@ pr,kd,ll,al,gd ############/#=aaaaagggg#/#==aaa#gggg#/#l==aIa#gggg#/#lGlUlLaa#gg
 pr,kr,lr,ar,gd ############/####==aaaaaD#/#lllllaaAaDaIaB#/#llllLlI=aaaDaU!/##lT#l##pM#=g#/#kkkpppppgg#/#kkkpppSpOgDgEg#/#kk#pp==gOgLgP#/#kkP#pI==ggNg@gD#/#kk#==gggEgAgY#/############
 pr,kl,ld,ar,gu ############/#aaaa@aGaEaP=###/#aaaaaaL==###/#aO####a=l###/#gWgUgRgLgPlllll!/#gCgUgB==lOlUlNl=#/#ggg=#lE##l##/#ggppppV#kZkk#/#=pppppIpRkEkk#/#=pppppG#kNk=#/############
 pl,ku,lu,al,gd #####!#####/###lR#gg#aa#/#lElMl@lgg#aa#/#lll#ggE#aHa#/#=lllMgIgLgKaTa#/###l#gLgV#=pB#/#kkTk#gBgO#=p#/#kkk#gUgC#pWpP#/#=kkkKgSgEgpp#/#==k#gYgO#pMp#/###########
-pu,ku,ld,al,gl ####!######/#lllGgWg#aaa#/#lllVgOgIgCaEaEa#/#ll#gPgEgaaa#/#ll#g=#aP=p#/#llN#gW=#==p#/#llW#kAkY#=pRp#/#llA#kTkkPpRpYp#/#lXlR#k@k#ppp#/#lAlDlkk#ppp#/###########
+pu,ku,ld,al,gl ####!######/#lllGgEg#aaa#/#lllVgOgIgCaEaEa#/#ll#gPgEgaaa#/#ll#g=#aP=p#/#llN#gW=#==p#/#llW#kAkY#=pRp#/#llA#kTkkPpRpYp#/#lXlR#k@k#ppp#/#lAlDlkk#ppp#/###########
 pd,ku,ll,ar,gr ############/#aaaaTaN######/#aaaaTaI#pppp#/#aaaaaappp=#/#a#aC###pHp==#/#kkkkkOkp@pTggM#/#kkkkk#pR=ggI#/###k###gUgAgMgL#/#lDlElFlTl#gggAgK#/#=lDlJlNlAlgggY=#/########!###
 pu,ku,lr,al,gu ############/#aCa#lllWpHpEpN##/#aa#llP#p@pAp##/#aPa#lYlU#pCpBp##/#aSaallN#pSpMpp#/#kA=#llH#pp###/#k==ll#gggOgB!/#kkA=lllgggHgT#/#kkkk=#ggg=#/#kkkkkBggg==#/############
 pu,kl,ll,au,gd ############/#k@kaaaaaCaN###/#kHk==aaaBa###/#kLkk==##a###/#kEkSkNkIkRlAllll#/#kB##k#==lll#/#gggg#pM==ll#/#ggggA#pUpSpEll#/#gUgggAgpSpp==#/#gGgTgBgOgOppppY=#/######!#####
@@ -361,5 +361,5 @@ pd,kd,ld,ar,gl ###########/#=aaaaYgEgPgBg#/#==aaH#gEg@g=#/###aaI#gDgYg=#/#kkOkkk
 pr,ku,ld,ar,gl ############/###==aaS#####/#ppppaaNaOaTa@aL#/#pppApE=aaaaL=#/#p##pR#k#aM###/#kkAkPkAkMkkkEkOkM!/#=kkNkDkkkkWk=#/###k###kk###/#gPggg#llUlllA#/#=gggglRlIll=#/############
 pl,kl,ll,ad,gl ############/#kk#g==aaaa#/#kBkAkHgggaaaa#/!kk#gSgg==aa#/#kk#gTgEgg=aYaN#/#kk###g##lA##/#kSk#pMpNp@#lIlNl#/#kEkI#pDpp#lll#/#kIkTkEpIppplll#/#kDk#pEpLpEpll=#/############
 pu,ku,ll,au,gr ##!#########/#pGpDpHppaLaaMaEaG#/#pEpLp====aaYa#/#pEpp=ggT==aBa#/#pHpggggEgMgUa@a#/#pW=ggggEgWgO=a#/#l#g###gO##k#/#lRlUlGl#kkkSkk#/#=llllkkkk=#/############
-pl,ku,ll,ar,gu #########!##/###kkkAk@kaaYaI#/###kkkEkM#aaaK#/#kGkIkkkk#aaaS#/#k##k#k##aA##/#l=pGpEppppgYgA#/#l=pPpEppppgEg#/#lOlPl=ppp#gg#/#lWlIl==pp#gg#/#lNlTll==p#gg#/############
+pl,ku,ll,ar,gu #########!##/###kkkAk@kaaYaI#/###kkkEkM#aaaK#/#kAkIkkkk#aaaS#/#k##k#k##aA##/#l=pGpEppppgYgA#/#l=pPpEppppgEg#/#lOlPl=ppp#gg#/#lWlIl==pp#gg#/#lNlTll==p#gg#/############
 pr,ku,lu,al,gr ###########/#kAkA#aHaHaaaa#/#kTkkGaUaaaaa#/#kk#a##aA#aK#/#k=#gH=llElRlR#/#k=#g=llOll#/#ppA#ggglBll!/#ppR#gggRgO=l#/#pppggg@gA==#/#=ppggWgIgCgK=#/###########

@@ -11,7 +11,7 @@ pr,kr,ar,gl ###########/#==aaaaE####/#ggaaaaR####/#gGg==#aI####/!ggggppSpUpSpE#/
 pl,lu,ad,gr ############/#aaa#lPlPllGl=#/#aAaa#l@lRll==#/#=aSaallYl==g#/###a#ll==ggW#/#pEpppll=ggAgW#/#pUpp#lgggggO#/#pRpNp#gggggYgB#/#pNpEppgggBgIgN=#/#########!##
 kd,ld,ad,gu ############/#aCaaalSlTlll##/#aAaaa==lll##/#aDaaaaO==ll##/###aAaI##=llAl#/#gMgOgTgH#kkkBl@l#/#=ggEggkkAkWkL=#/#==gg#kkTkAkH=#/######!#####
 pr,ku,lu,gl #######!####/####pppLpP####/####ppppE####/#lLlHppPpRpEpAgDgg#/#lOlB==ppD=gOgCg#/#lll==kI=gRgg#/#lll==kS=gTgg#/#=l==kkAkHk=g@#/#==kkkkkk==#/############
-pd,kr,ll,gd ############/#==lIlllll###/#kkWlIlGllll###/#kkA=lEllll###/#kkGkAkL=#l####/#kkkkkggggg#/##kk##=g@ggNg#/!pNppppppP=gEgA#/#=pFppOpppN==gE#/############
+pd,kr,ll,gd ############/#==lIlllll###/#kkWlIlGllll###/#kkA=lEllll###/#kkGkAkL=#l####/#kkkkkggggg#/##kk##=g@ggNg#/!pNppppppP=gEgA#/#=pFppOpppE==gE#/############
 pl,ku,ar,gl ##########/#gRgJgg#aaaI#/#gYgAgg#aaaA#/#gTggg#aaa#/#gSgYgAgLgaaTaW#/####gM###a#/#kAkCk@kkOpPpp#/#kkk==pEpWp#/#=k==pRpTp=#/######!###
 ku,lr,ar,gu ############/####aaaG#kDkAkM#/#llN#aaaaRkOkUkP#/#llR#aa=#kIkk#/#lllaN==#kPkk#/#ll#aE=gB#kkk#/#llT=gTgOgG#kkk#/#llgAgCgg#kkk#/#==ggggg@kkk#/########!###
 pr,kr,lu,gl ############/#gRgg#==ppppL#/#g@gggk=ppppA#/#gDgg#kkk=ppY#/#gRgg#kkk==p#/#gAgg#kkkkB=pH#/#gB###kUkC###lE#/#llSlIlllElLlFll!/#=llllllRlll#/############
@@ -30,7 +30,7 @@ pr,lu,al,gu ######!#####/##g@gTggEaEaTaYaa#/#gWgAgSg#aRaOaWaa#/#gggg#aFaRaaa#/##
 pl,ld,ad,gr ###########/###aaa#ppp#/###aaaKaNppp#/#llaaaE#pp=#/#lllaAaN#pp=#/#lllM==#=ggE#/#llUlGl===ggP#/#lLlRlIllggGgDg@#/#lGlIlG==ggYgAgW#/##!########
 pl,kr,lu,ar ###########/#aaaaa#lPlSl#/#=aaaa#lOll#/#==aaaKaAlOll#/#kU=a#aO##l##/#kkPk@pKpIpTppp#/#kkkE==pEppp#/#kkkHkH==pOpOp#/#kkkkkI==pDpW#/#########!#
 pr,kd,lr,au #######!###/#kk#llElAaPaSaW#/#kkkllF#aAaAa#/#kk#llI#aRaa#/#kk#llW#a###/#kk#llT#pppA#/#kEk#lllBpLpOpW#/#=kPkWll@#pp=#/#==#ll#pA==#/###########
-pd,kd,ar,gl ############/##aaaaS==kkk#/#aaaaOaI=kkkk#/#aaaakkEkkkk#/#aTaS==kkAkkBkIkF#/##aG##k#kkO###/#g@gEgSgggppLpp!/#gIgTggg#ppBpp#/#gWgggg#pHpIpT=#/############
+pd,kd,ar,gl ############/##aaaaS==kkk#/#aaaaOaI=kkkk#/#aaaakkEkkkk#/#aTaS==kkAkkBkIkF#/##aG##k#kkO###/#g@gEgSgggppLpp!/#gIgTggg#ppBpp#/#gWgggg#pApIpT=#/############
 kl,ld,ar,gr ##########/##aaaaall#/##aaEaO==llO#/##aa==lll@#/#aaalMllBlRlO#/#a###lA##lP#/#kFkAkggLgLgEgN#/#kAkk==ggUgT#/#kHkIkMk==ggK#/########!#
 pr,kl,au,gd ##########/#gg==aaaSaN#/#ggg==aaaC#/#gggg==aaO#/#gggSgggPaaW#/#gG###g##a#/#kUkSk#pNpApRpO#/#kYkkkppppD#/#=kPk#pUp@pUpB#/###!######
 pd,ku,ad,gl ############/#pp==aaaaaa#/#ppppaaaSaaa#/#pppTp=aaUaaa#/##pT#pO#k#a###/#kHk@kCkJkDk#gAgg#/#kkkkAkk#gGgTg#/#=kkkBkkkNgEgTg#/#==kkkkkTgPgg#/########!###
@@ -85,7 +85,7 @@ pu,kd,lu,ar ##########/#lLlE==aaaDaD#/#lKlllMaOaTaOaR#/#lll#pO=aaG!/#l###p==a#/#
 pr,kd,ad,gr ###########/#aaaa#kkkk#/#aaaMaGkkkkk#/#aa==#kkkk#/#aa=pL#kkkGkM#/#=pppGpAkNkk@kU#/#=ppOpP#kRkO###/#=ppp#gUgTgCgK!/#==pppgLgIgA=#/###########
 pd,ku,lu,ad ############/####aaaaaaa#/####aaDaaaaOaD#/####aR##a####/#=llVlB#ppPpp=#/#==lIl@lpTpTp==#/###lSlO##pEpA###/#=kkkkSkRkEkNkWkO!/#==kkkkkkkk#/############
 kl,ld,au,gu ###########/#kOkNkaXaAaLa###/#kk#aBaaE=###/#kOkBkaUaaGggTgI#/#kk#a=l#gg#/#kIkO#==llIgg#/#kSk==ll#gg#/#k@klCllllgg#/#==lDlAlRlT#gg#/########!##
-pu,kl,ad,gr ######!####/#aaaaaggYgLgL#/#aaCaaT#ggRgS=#/###aR##ggO==#/#pOpApTppUgTgM=k#/#pppYp#gOkGkk#/#pppp#kPkNkk#/#ppppp@kkk=#/#pppp#kIk==#/###########
+pu,kl,ad,gr ######!####/#aaaaaggYgLgL#/#aaCaaT#ggRgS=#/###aR##ggO==#/#pOpApTppUgTgM=k#/#pppYp#gOkGkk#/#pppp#kPkEkk#/#ppppp@kkk=#/#pppp#kIk==#/###########
 pd,kd,lr,ar ############/##aaaaaaakk#/##aaaaEaA==kk#/##a###a=kkk#/#lllOlL=p#kkHk#/#llllpp@#kkAk#/#ll==ppApEkkTkG#/#l==pppSpUkkRkF#/#==pppSpH#kBkOkG#/########!###
 pr,kl,ad,gr ############/####aaaaaUkk#/####=aaEa#k@k#/#######a#kNk#/#=pppppHpE#kEk#/#==ppNpEpUpDpOkMk#/###p##p##k##/!ggggggggPgUgN#/#=ggggggEgSgN=#/############
 pl,kl,lr,gd ###########/##kW#ggg#pUpM#/#kkkgWgggEpp#/#kNk#=gHg#pp#/#kk#=gPgSgApp#/#kk#llR=#pNp#/!kkklllDpApp#/#kAkGklll@==p#/#kDk#llNlIlP==#/###########
@@ -110,7 +110,7 @@ pu,ld,ar,gu ###########/#aaaSaWaO==ppD#/#aaaAaO==pWpp#/#aaaaWpIp@pIpp#/#a#aA##p#
 pd,kl,ld,gr #######!####/#kRkAkMk#ggKgYgUgY#/#kOkkk#ggggHgC#/#kNk@kUkkgggggI#/##k###ggggHgG#/#pppp####gg#/#=ppRpO#llllM=#/#==pCpNplll==#/############
 kr,ld,ar,gr ###########/#aaaaA#kkCk@##/#aaaKaRaAkHkSkU##/#=aaaC#kkRkA##/###aTaS##kZ###/#gggggllll#/#ggPgY==lElOll!/#gg==llMlOlY=#/###########
 pr,lu,al,gl ############/!aNaaa#lPlOlOlNlA#/#aEaaalAlWl@lUllE#/#aEaa=#lllllP#/#aT=gEg#lllllS#/#==ggglllll#/#=gGgg#l#l###/#gggg#ppppT=#/#gTgEgSggppp==#/############
-pr,ku,lu,gu ########!###/#kFkEkEkkGllIlNlG##/#kUkkA==#lEll##/#kRkk@gKgMgOlDll##/#kkgTggR#llll#/#==gggA#llll#/#=gggg####l#/#gSgggg#ppppN#/#=gggggpppp#/############
+pr,ku,lu,gu ########!###/#kFkEkEkkSllIlNlG##/#kUkkA==#lEll##/#kRkk@gKgMgOlDll##/#kkgTggR#llll#/#==gggA#llll#/#=gggg####l#/#gSgggg#ppppN#/#=gggggpppp#/############
 pl,kd,au,gu ##########/#aDaIaDaHagB###/#aaaaU#gU###/#=aaaM#gDgGg#/#==aa#ggYg#/#p=a###g##/#pLpAp=kkkk#/#pCpWp==kkAk#/#p@pEpFpOpkkEkR!/##########
 pr,lr,au,gd ############/#aLaPaEaRaK==#gg#/#aAaEaa==ppgg#/#aaWaa=pp#gg#/#aa=pppp@#gg#/#a==pppppEgPgA#/#a=####pD#gA##/#llllllllFlLlS!/#lllllllYlNlUlF#/############
 pd,kr,lu,gl ######!####/#kkkkMkAgSggg#/#=kkkU#gNgRg=#/#=kUkNkG#gOg==#/#lWlAkkCkLgUgB=p#/#lll=#=ppp#/#lll=#=ppBp#/#lllllpp@pAp#/#llll#pPpIpNpS#/###########
@@ -144,7 +144,7 @@ pr,ku,ar,gr ###!########/#aaEaEaNaG==####/#aaaTaI==g####/#aaaaTgFg@gR####/#aSaI=
 pr,kd,ar,gu ##########!#/#aaaaaaaN==gL#/#aaaaaaaDgHgUgT#/#aW##a#a=#gIg#/#pppppkk#gNg#/#ppppC=kPk#gg#/#pp=kkkAkWkgg#/#p==kkkIkR#gg#/#==kkDkIkRkTk@gg#/############
 kd,lr,au,gd #####!######/#aaaaIaEa==kk#/#=aaaaI==kkkR#/#==aaakDkkEkDkO#/####agG####kN#/#gggggI==llElA#/#gWggggGllll@lM#/#gYgg==llPlWlLlN#/############
 pd,kd,ld,ar ############/#aaPaM==kkIkkk#/#aaaaaLkLkAkkk!/#a####pW=kPkSkE#/#llllppA==kTkE#/#lll#pRpRp==kP#/#lElElT#pPp@pRp==#/############
-pu,ku,au,gd #########!##/#####aNaEaT#kY##/#ppApPpa@aCaOakDkE#/#ppEp#aaLaVakIkO#/#ppp#g=a#kYk#/#ppppg==#kSk#/#ppp#gg==kk#/#ppp#gPgggkk#/#=pppYgEgPgg==#/############
+pu,ku,au,gd #########!##/#####aNaEaT#kY##/#ppApPpa@aCaOakTkE#/#ppEp#aaLaVakIkO#/#ppp#g=a#kYk#/#ppppg==#kSk#/#ppp#gg==kk#/#ppp#gPgggkk#/#=pppYgEgPgg==#/############
 pd,ld,ad,gl ###########/##gSggg==aa#/#gggggaaaa#/#ggg==aaaDaR#/#gUg==##a#aO#/#g====lTlllP#/#gI=pTpplPlEllA!/#pppFpUpN==lTlV#/#pp@pApMpOpplAlE#/###########
 pr,kr,ll,au ############/####kkkNaE####/#=kkkNkE#aaaa#/#=kkkkS#aaaa#/#ll=kkU###aa#/#lDlElkkkppTpPpO#/#lAll==#pppOpS#/#lSlAlDl==ppYpT=#/#l@lGllllpIpP==#/#######!####
 pu,kl,ll,ar ##!########/#aaa#######/#aaaY#######/#aaaEaUpFppp=#/#lL=aS#ppp==#/#l==###p###/#lPlG=#kKkAkYkk#/#lOlUl#kRkEkLkk#/#l@lPlWlWkAkPkk=#/###########
@@ -234,7 +234,7 @@ pr,ku,ad,gl ###########/#a@aaaaaCgBgg!/#aSaaa==gIgUg#/#=aLaOa=gTgUgNg#/####pP#gA
 pr,ku,ad,gu ##########/##aa#pHpG###/#aIaaapppp#/#aTaa#pppPpC#/##aE###pP###/#gYgHgT#kDkOkCkH#/!gUggLgkFkDkk@#/#=gg#kkUk=#/#==g#kk==#/##########
 pr,kl,ld,au ############/####kkaAaaGaaG#/#kkkkk==aaaG#/#=kTkkkk==aa#/#==kkkkk==a#/###kO##kG###a#/#pppU==lIlHlUll!/#=ppRp@pDlSlTlRlAlD#/#==ppp==lAlGlE#/############
 kr,ll,au,gl ############/##kR#==aTaGaEaVa#/#kk#g==aOaaAa#/#kk#gDg=aaaTa#/#kkkIgAg@gg=aa#/#=k#gBgBgAg=aa#/##k##g#gJ#lB##/#lNlRlOlllllll!/#lTlHllllllll#/############
-pu,kd,ad,gl ############/#aaaaaapppTpR#/#aaaaaS#=pppT#/#a#a###=ppp#/#gRgCggg#kkJ=p#/#gJgIgGgg#kkO==#/#=g@gGgIgNgAkkSk=#/#==gRgEgDgkkEkRkG#/#######!####
+pu,kd,ad,gl ############/#aaaaaapppTpR#/#aaaaaS#=pppT#/#a#a###=ppp#/#gRgCggg#kkJ=p#/#gJgIgGgg#kkO==#/#=g@gDgIgNgAkkSk=#/#==gRgEgDgkkEkRkG#/#######!####
 pl,kd,au,gl #!##########/#gGga@aSaPaAaEaH==#/#gZg=aaaaakk#/#gg#p=a==kk#/#gSgOgp===kkk#/#gIgA#pp==kEkkS#/#gSgLgLpOpDp==k=#/#gg#pBpOpXpp==#/############
 pu,kr,al,gu ###########/####aHaaa==#/####aOaaakk#/####aW#aP=kkE#/#gLgEg@g=pU#kCkD#/#gIgYggpGpCpLkAkN#/#gTg==pEppkk#/#ggpApYpp#kk#/#==ppSpp#kk#/########!##
 ku,lr,al,gl ############/####aTaaaa###/#gGg@gAaMaaaaaa#/#gOgTg==##a###/#gBgUgggllllSlB#/##gNgB##==lMlIlV#/#=kAkkRkOkkllRlT!/#==kkkkk===#/############
@@ -246,7 +246,7 @@ pl,ll,ad,gr ###########/#aaaa#ll###/#aJaaEaAlRlll=#/#aAa=pH#lNlT==#/#aRaR=pApAlM
 pr,kr,ld,gl ###########/##=kkkkE#g##/##==kkkkYgV##/##p=kkk#g##/#ppppkRk@kIgPg#/#ppppU=kE#gEgB#/#p##pE#l#gAg#/#llOlllllTgg#/#lLlElEllAlA#g=#/########!##
 pu,kr,ld,gd ############/#ggggkkkEkS###/#ggg#kkkk###/#ggg####k###/#gggJ#==pppApG#/#ggAgOgllpppGp#/#ggWgB#ll==pp#/#ggNgAglYl@lL==p#/#gEgUgH#lWlAlPl==#/#!##########
 pl,ku,lu,al ############/#k@kHkOlOlP#aOaAaa#/#kBkklAlN#aaaa#/#kOk#lMl#aaa=#/#kJk#lAl#aCaa=#/#kk#lllTa=pWp#/#kk#ll#==pp#/#kk#ll#=pHpOp#/#kk#lllFpApTp=#/####!#######
-ku,lr,ad,gd ###########/#ll==aaaAaa#/#llllaHaUaGaa#/#=lll==aOaEa#/####lO####a#/#kRkOkWk@kSkggg!/#kEkWkOkkgggHgW#/#kHkEk==gggAgO#/#kk==ggggBgG#/###########
+ku,lr,ad,gd ###########/#ll==aaaAaa#/#llllaHaUaGaa#/#=lll==aOaEa#/####lO####a#/#kRkOkWk@kSkggg!/#kEkWkOkkgggHgW#/#kHkEk==gggAgO#/#kk==ggggBgA#/###########
 pr,kr,ll,gl ###########/#gTgEgEgBlHlLlll#/#gLgAgg==lll#/#g@gIggg==lOl#/#gOgNgHggggll#/#g###g##=lC#/#pppkkkRkUkNkE!/#ppWpE==kkkkP#/#=ppp==kkE=#/###########
 pl,ld,ar,gr #####!####/#aaaP#ggggE#/#aaHaG#gggPgO#/#aaaa@gBgUgN=#/#a#####gU##/#pGpIppplll#/#ppp==llNl#/#pp==lElFlPl#/#=pSlPlOlOlNlSl#/##########
 kd,lu,au,gr ############/##kkka@aDaNaOaTaE#/#kRkkk==aMaaAa#/#=kkLkk==aaDa#/###kOkB####aAa#/#gggTgO#lRlYlOlTl!/#gggggElLlll=#/############
@@ -284,7 +284,7 @@ pl,ku,lu,gu ############/##pppp######/!pMpYpppllTlPl@l#/#pMpLpNpI=#lOlGlAl#/#pAp
 pd,kr,lu,au ############/##aFaAaRaEakkkNkS#/##aCaaOaO#kkkkK!/#==aaa@aRkkkEkT#/#p==aa#kIkWkEkN#/#pp=aa####k#/#pBppp=#lllOl#/#=pOppPpllll=#/############
 pr,ll,ar,gu ###########/###aaaaaI==#/###aaSaTaD==l#/#p=aaaaWlAlSl#/#ppLpA=aI=#lPl#/#pppO=gTgHgOlWlY#/#pppB=gEgA#ll#/#ppTgRgg@g#ll#/#==gggg#ll#/########!##
 pd,kr,ad,gd ############/##kkkA#aaaaa#/##kkkHkAaBaaaa#/#==kk###a#a#/#p=kkkgggggP#/#pppk#gggggM#/#pppp#ggIgMggI!/#ppEp@ppgOgTgUgN=#/#pSpOpRpE#gKgUgG==#/############
-pr,ll,ar,gu #######!###/#aaaYaM==ppGpY#/#aaaa=ppppL#/#aaapTpUpPpIpG=#/#aaT=pppUpFpA=#/#=g=pTpSpOpHlGl#/#=gggR==lll#/#ggggY==l@ll#/#ggggNlllll#/###########
+pr,ll,ar,gu #######!###/#aaaYaM==ppGpY#/#aaaa=ppppL#/#aaapTpDpPpIpG=#/#aaT=pppUpFpA=#/#=g=pTpSpOpHlGl#/#=gggR==lll#/#ggggY==l@ll#/#ggggNlllll#/###########
 pl,ku,al,gl ##########/##aVaBa#kRkAkE#/##aIaa#kAkk#/#=aaaakMkk#/#==aAaWaEkkk#/#pU=a####k#/#pDpp=gTgSgg#/#pRpp==gEgg#/#pYp@pWppggg#/######!###
 pr,kd,au,gl ###########/#=aTaPaaY#kCkk#/#==aaa#kUkHk#/#g==aaakBkAk#/#gYg=a####kZ#/#gAggg=pSpEpEpF#/#gLggg==pppE#/#g@gSgUgggppEpN#/#######!###
 pl,lu,al,gl ###########/#aLaa#llGlOlT##/!aDaaallIlBlE##/#=aa#=lllN##/###a#==llFlA#/#pWpOpLpg=lllU#/#ppp#g@ggll#/#pNpp#gPgMgAgR=#/#pRpp#gggg=#/###########
@@ -295,7 +295,7 @@ pl,lr,au,gu ###########/##=aaHaaBaOaBa#/##==aaa@aDa=#/######aAa###/#==llllBlR==#
 kd,ld,au,gl ############/##aRaN==kkkkk#/##aaaAakGkkkk#/##aaa#==kkk#/##a###l==kWk#/#gHgOgggllW==k@#/#gGggg#llEl=kL#/#=gNgg#llDlAllD#/#==gEgKglOlPlTl=#/#######!####
 pu,ku,ll,gl ############/###kkHkUkT#lMl##/###kkkkS#lOl@##/#=kSkkkkkDll=#/##kE######lS##/#pppRpA==gIgTgg!/#=ppIpIgggggg#/#====gNgEgTgAgEg#/############
 pd,kr,lr,gd ############/####pp#lOlYlElS#/####pppBllllP#/#ggpppO###llY#/#gggpp@pkkkk#/#gAgg==#kkkkR#/#=gEgg=#kkAkUkK#/#==ggggEkBkIkV=#/#######!####
-pl,kl,ad,gd ############/####gg#aaaa#/####ggIgaaNa@a#/#gIggggN#aP#aD##/####gL##kEkYkEk!/#=pApRpMp#kAkOk=#/#==pFpNpJpkk==#/############
+pl,kl,ad,gd ############/####gg#aaaa#/####ggIgaaNa@a#/#gIggggN#aP#aD##/####gL##kEkYkEk!/#=pApRpMp#kAkOk=#/#==pFpNpBpkk==#/############
 pr,kl,ar,gl ############/#aaaaWaAaJ#####/#aaaaaaaa@aRaA#/#aF####aE#a#a#/#kLkkkpppp=g#/#kEkSk#pppGpB=gN#/#kEkkkpppGgAgKgT#/#kTkk#p=gggg!/#=kk#==gAgSg=#/############
 pu,kd,lr,gr ############/#kkkkk==ggSgS#/#kkkkAkMggggUgR!/#kkNk==####g#/#kkUkllllllElO#/#kkRlllllTlTlUlT#/#kS=#lA####lL##/#p@pLppppEppSpCp#/#ppppppppp=#/############
 pl,lr,al,gl ############/##=aYaRaWa#####/##==aHaa#####/######a#####/#=lllllOl@lTgAg#/#==lllllL#gSgN#/#######lO#gEg#/#pTpApRpEppppgg#/#=pDpApBppp#gP=#/#########!##
@@ -352,7 +352,7 @@ kl,ld,ar,gu ###########/#aaaaaZaEaF###/#=aaaaPaEaT###/##aB###aNaO###/#kCk#llllP=
 pu,kr,ld,ad ###########/####aaaa###/####aaIaa###/#ll=a##a###/#lMllLlkkkEkYk@#/#lBllLl==kkYkR#/##lH#lM#=kNkOkY#/!pGpUpSpHppApA=k#/#pppMppppW==#/###########
 pl,kd,ll,au ###########/#aSaAaC#l#####/#aLaOaO#lT#####/#aaaBlBlllll#/#a==#lNllll#/#a=p####l##/#ppp#kkkkkE#/!pEpVppkEkOk@kR=#/#pTpFpO#kEkEkB==#/###########
 pl,kd,ar,gl ############/#aaaaaHgTgRgg##/#aaEaR==g@gEgWgE##/#a####gDgF####/#pBp==kkkkkk#/#pApHppkOkkPkUkk!/#pCppp==kBkYkAkW#/############
-pr,lu,al,gd #!##########/#lYlY#aEaaa==g#/#lNlAlTaAaa==gg#/#llD#aaagPgggP#/#ll#aRa=gIggO=#/#ll#=pO##g###/#ll#=pppSpWpEpD#/#lllGppppIpNp@pU#/############
+pr,lu,al,gd #!##########/#lYlY#aEaaa==g#/#lNlAlTaAaa==gg#/#llD#aaagPgggP#/#ll#aRa=gIggO=#/#ll#=pO##g###/#ll#=pppSpWpEpD#/#lllSppppIpNp@pU#/############
 kd,ld,au,gd ############/#=aMaWaaAakkkk#/#==aaa#kkkk#/#g=aaa#l=kSk#/#gggaaaTl==k@#/#ggg==#ll=kW#/#ggOgg=#llllB#/!gSgNggggElFlllR#/#=gEgOgTg#lHlTlIlO#/############
 pu,lu,au,gl ############/#gPgEaaaRaAaFa@aIa#/#gLg==aaJaaIaGa#/#gEgggaaaaNaa#/#gAgAgg=aaaaa#/#gDgH###p##a##/!pppUpGpSp==ll#/#=pppUp==lll#/#==pppllOlll#/############
 pu,kl,al,gl ########!###/#aHaOaPaaa#kGkCk#/#=a@aLaDaAaWaEkkk#/#==aWaNaa#kBkk#/####aU#####k#/#ppTpFpO==gPgSgg#/#ppppPgggggg#/#pp==gEgWgggg#/############
