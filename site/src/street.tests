@@ -1,6 +1,6 @@
 import json
 import test_tabs { css, open_blank_tab, open_tab }
-import ./helpers { start, start_at }
+import ./helpers { looking_at, start, start_at }
 import ./levels
 
 with test_tabs
@@ -79,4 +79,22 @@ test "no house shows a score that it can't be done in, and a real win replaces o
   player.drag((2, 7), (4, 7))
   player.tab.click("Houses")
   expect player.tab.texts(css(".street small"))[..2] == ["★ Out in 1", "1 word"]
+}
+
+test "one damaged score costs no other house its best, even after the next save" {
+  set_time_limit(5m)
+  tab = open_blank_tab()
+  scores = `{"fewest_words":{"Catnap":1,"Back Stairs":?,"Villa 12":4},"last_opened":"Catnap"}`
+  tab.store(:local, "progress", scores.replace("?", each(`"x"`, "null", "2.5", "[]")))
+  tab.visit("/?house=3")
+  player = looking_at(tab, 2)
+  for solved in [1, 2] {
+    tab.click("Houses")
+    expect tab.has_text(css("dialog"), "You've solved {solved} of 14.")
+    expect tab.texts(css(".street small"))[0] == "★ Out in 1"
+    expect tab.texts(css(".size .tally"))[1] == "4 rooms. 1 solved, 1 with a star."
+    tab.click("Close")
+    if solved == 1 { player.follow_hints() }
+    player.reload()
+  }
 }
