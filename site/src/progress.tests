@@ -1,4 +1,4 @@
-import random
+import random { Rng }
 import test_tabs { becomes_true, css, open_blank_tab, open_tab, wait }
 import ./helpers { Player, looking_at, start, start_at, start_in }
 import ./levels
@@ -414,4 +414,59 @@ test "as two tabs play and the device fills and empties, a change is kept or the
   }
 
   expect recoveries >= 1
+}
+
+// Each is put where a score or the last house's title should be. Some aren't JSON.
+fn damage(edit rng: Rng) -> Text {
+  kinds: List<Text> = [
+    `"x"`,
+    `"5"`,
+    "null",
+    "true",
+    "5.5",
+    "1e999",
+    "9".repeat(30),
+    "[]",
+    "[5,6]",
+    `"\ud800"`,
+    `"a,b:c}"`,
+    `{"a":5}`,
+    "[".repeat(200) + "]".repeat(200),
+    "",
+    "x",
+    "5x",
+    "NaN",
+    "[",
+    "\{",
+    "}",
+    `"`,
+  ]
+  kinds[rng.below(kinds.size)]
+}
+
+test "however some of the saved values are damaged, each of the others still counts" {
+  set_time_limit(5m)
+  var rng = random.new(1)
+  tab = start().tab
+  for _case in 0..30 {
+    var entries = List<Text>(), expected = List<Text>()
+    for level in levels.all {
+      is_damaged = rng.chance(0.1)
+      score = level.par + rng.between(1, 9)
+      entries.push("\"{level.title}\":{if is_damaged { damage(edit rng) } else { "{score}" }}")
+      expected.push(
+        if is_damaged { level.par.with_noun("word", "words") } else { "Out in {score}" }
+      )
+    }
+
+    last = if rng.chance(0.3) { damage(edit rng) } else { `"Catnap"` }
+    tab.store(
+      :local,
+      "progress",
+      "\{\"fewest_words\":\{{entries.join(",")}},\"last_opened\":{last}}",
+    )
+    tab.click("Houses")
+    expect tab.texts(css(".street small")) == expected
+    tab.click("Close")
+  }
 }
