@@ -64,6 +64,7 @@ A best from before still counts. Words that were kept or sent before may no long
 
 - A win or a word is saved if there's room for it, whatever failed before. That leaves what other tabs have saved for other houses.
 - If the browser can't save one, the page says so, each time, and keeps it until it's closed. It's tried again after that tab's next save that works, unless another tab has since saved other words for that house.
+- A damaged score is ignored, and costs no other house its best. Scores are told apart by their titles and the commas between them, so any that have lost those are gone. A text that's cut short keeps only the scores before the cut, which may be none.
 
 ### Proved
 
@@ -130,7 +131,7 @@ For every turn in the fourteen, and in random houses, the replay is sampled 250 
 
 After each event of a page test, five claims in game.stet check that the words played are a chain of real turns, that a selection or a hint lies on blocks, that a marked word follows the cursor, and that any words held for the address are the ones listed. The page doesn't check those as it runs.
 
-Kept words are compared with the model in random houses, with and without damage. In the page they're tried through random mixes of words, Undo, Restart, reloads and visits, and with damaged text, two tabs and a full device. Two tabs also play at random while the device fills and empties, and after each step the change is saved or the page has just said that it isn't.
+Kept words are compared with the model in random houses, with and without damage. In the page they're tried through random mixes of words, Undo, Restart, reloads and visits, and with damaged text, two tabs and a full device. Two tabs also play at random while the device fills and empties, and after each step the change is saved or the page has just said that it isn't. Scores are damaged at random, and cut short at every byte.
 
 Every game that can be played in any of the 1,109 houses is written as a link and read back. In the page, a friend's canvas is compared with the sender's, and links are tried with a win, with bad words, and over the visitor's own words. No test listens for the silence as one opens.
 

@@ -11,7 +11,32 @@ Progress is Json
 
 // The slots only read, and `write` saves. A slot whose own save has failed stops hearing other
 // tabs.
-live saved = storage.slot("progress", Progress {}, on.outside_change: drop_overtaken())
+live saved = storage.slot(
+  "progress",
+  Progress {},
+  from_text: read_progress,
+  on.outside_change: drop_overtaken(),
+)
+
+fn read_progress(text: Str) -> Progress? { json.try_decode<Progress>(text) else salvage(text) }
+
+// No title has a comma, so each entry can be read by itself, whatever has happened to the others.
+fn salvage(text: Str) -> Progress {
+  var progress = Progress {}
+  for entry in text.split(',') {
+    id = house_named_in(entry) else continue
+    if entry.contains(`"last_opened"`) { progress.last_opened = id.title() }
+    score = entry.cut_text("\"{id.title()}\":").1 else continue
+    words = score.cut('}').0.trim().parse_digits(10) else continue
+    if words >= id.par() { progress.add_win(id, words) }
+  }
+
+  progress
+}
+
+fn house_named_in(text: Str) -> HouseId? {
+  catalog.by_title.get(try text.split('"').list().first_where(part => catalog.by_title.has(part)))
+}
 
 pub live solved_count = catalog.originals.count(id => best(id) is not none)
 
@@ -84,10 +109,10 @@ live new_half_played = storage.slot(
 
 // A line that can't be read is slow to refuse, so this tries only one for each house.
 fn from_lines(text: Str) -> List<HalfPlayed>? {
-  var tried = Set<Text>(), houses = List<HalfPlayed>()
+  var tried = Set<HouseId>(), houses = List<HalfPlayed>()
   for line in text.lines() {
-    title = line.split('"').list().first_where(part => catalog.by_title.has(part)) else continue
-    if tried.add(title) and json.try_decode<HalfPlayed>(line) is some(house) { houses.push(house) }
+    id = house_named_in(line) else continue
+    if tried.add(id) and json.try_decode<HalfPlayed>(line) is some(house) { houses.push(house) }
   }
 
   houses

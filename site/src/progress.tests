@@ -470,3 +470,29 @@ test "however some of the saved values are damaged, each of the others still cou
     tab.click("Close")
   }
 }
+
+test "every house's score is saved from a damaged text, and so is the last house opened" {
+  fewest_words = Map.of(catalog.by_title.values(), id => (id.title(), id.par()))
+  whole = Progress { fewest_words, last_opened: "Villa 12" }
+  expect read_progress(json.encode(whole).replace(`"Catnap":1`, `"Catnap":1,"Nowhere":x`)) == whole
+}
+
+test "a text that's cut short keeps the scores before the cut, and invents none" {
+  text = `{"fewest_words":{"Catnap":1,"Villa 12":4},"last_opened":"Villa 12"}`
+  kept = text.first_bytes(each(0..text.size))
+  found = read_progress(kept)?.fewest_words else panic("any text can be read")
+  expect found.map((title, words) => "{title} {words}")
+    == if kept.contains(":4") {
+      ["Catnap 1", "Villa 12 4"]
+    } else if kept.contains(":1") {
+      ["Catnap 1"]
+    } else {
+      []
+    }
+}
+
+test "a damaged score that names another house neither earns nor spoils that one's best" {
+  inner = each(`{"Villa 1":4}`, `{"a":1,"Catnap":0}`, `{"a":1,"Catnap":9}`)
+  text = `{"fewest_words":{"Catnap":1,"Back Stairs":?}}`.replace("?", inner)
+  expect read_progress(text) == read_progress(`{"fewest_words":{"Catnap":1}}`)
+}
