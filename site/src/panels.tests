@@ -1,4 +1,4 @@
-import test_tabs { css }
+import test_tabs { BoundingBox, BrowserTab, css, open_blank_tab }
 import ./helpers { looking_into, start_in }
 
 with test_tabs
@@ -48,4 +48,42 @@ test "a best from before a house was mended still counts, and its old link opens
   player.press("r")
   player.follow_hints()
   expect player.prompt() == "Out in 4 words, and still asleep."
+}
+
+fn is_inside(box: BoundingBox, frame: BoundingBox) -> Bool {
+  frame.x <= box.x
+    and box.x + box.width <= frame.x + frame.width
+    and frame.y <= box.y
+    and box.y + box.height <= frame.y + frame.height
+}
+
+// The side panel is whole in a window of this size, and the house has all the room beside it.
+fn expect_all_in_view(tab: BrowserTab, width: Int, height: Int) {
+  tab.resize(width, height)
+  window = BoundingBox { x: 0.0, y: 0.0, width: F64(width), height: F64(height) }
+  story = tab.bounding_box(css(".story"))
+  for box in tab.bounding_boxes(css(".story h2, .note, .compass li, .words-read li")) {
+    expect is_inside(box, story) and is_inside(box, window)
+  }
+
+  buttons = tab.bounding_boxes(css(".send, .controls button"))
+  expect buttons.size == 8
+    and buttons.all(box => is_inside(box, window) and not box.overlaps(story))
+  expect tab.bounding_box(css("canvas"))
+    == BoundingBox { x: 352.0, y: 0.0, width: window.width - 352.0, height: window.height - 72.0 }
+}
+
+test "on a laptop, a link's words are in full view, with the rest of the panel" {
+  set_time_limit(120s)
+  link = each(
+    "mansion-365&words=wick-5-9-right.boa-7-6-down.roe-7-7-up.huh-4-1-down",
+    "13&words=cream-5-4-right.drawer-7-7-up.snooze-8-2-left.stop-3-1-down",
+    "14&words=loop-1-9-right.steep-6-4-right.ink-10-3-down.war-8-8-left.red-9-8-left.den-7-9-right.now-10-7-down",
+  )
+  tab = open_blank_tab()
+  tab.visit("/?house={link}")
+  expect tab.count(css(".words-read li:not(.blank)")) == link.count(".") + 1
+  for (width, height) in [(1280, 590), (1280, 593), (1366, 625)] {
+    expect_all_in_view(tab, width, height)
+  }
 }
