@@ -1,5 +1,9 @@
 import test_tabs { BoundingBox, BrowserTab, css, open_blank_tab }
+import ./catalog { HouseId, HouseSize }
 import ./helpers { looking_into, start_in }
+import ./rules/house { House }
+import ./rules/sending { link_text }
+import ./rules/turn { Turn, play, readable_lines }
 
 with test_tabs
 
@@ -85,5 +89,39 @@ test "on a laptop, a link's words are in full view, with the rest of the panel" 
   expect tab.count(css(".words-read li:not(.blank)")) == link.count(".") + 1
   for (width, height) in [(1280, 590), (1280, 593), (1366, 625)] {
     expect_all_in_view(tab, width, height)
+  }
+}
+
+// A listed word's box and arrow are about as wide as four letters.
+fn bulk(turns: [Turn]) -> Int { turns.sum(turn => turn.word.size + 4) }
+
+// The game that gives the longest list of words.
+fn fullest_game(house: House) -> List<Turn> {
+  if house.is_cat_out() { return [] }
+  games = readable_lines(house).map(line => {
+    first = play(house, line) catch _ { panic("it was readable") }
+    [first] + fullest_game(first.fall.house)
+  })
+
+  games.max_by(turns => bulk(turns)) else []
+}
+
+test "from 1280 by 590 up, the whole panel is in view with any house's longest list of words" {
+  set_time_limit(10m)
+
+  // New houses of one size have the same note and as many rooms, so the fullest stands for all.
+  groups: List<List<HouseId>> =
+    catalog.originals.map(id => [id]) + HouseSize.all.map(size => size.houses())
+  tab = open_blank_tab()
+  for group in groups {
+    games = group.map(id => (id, fullest_game(id.level().house())))
+    (id, turns) = games.max_by(it => bulk(it.1)) else panic("a group has a house")
+    tab.visit("/?house={id.link_name()}&words={link_text(turns)}")
+    expect tab.count(css(".words-read li:not(.blank)")) == turns.size
+    for height in [590, 625, 680, 720, 768, 800, 864, 865, 1080] {
+      expect_all_in_view(tab, 1280, height)
+    }
+
+    expect_all_in_view(tab, 2560, 590)
   }
 }
