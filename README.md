@@ -8,6 +8,8 @@ A word puzzle in fourteen houses and a year's worth of new ones, whose rooms dis
 
 Drag along a word in any of four directions, or tap its first letter and then its last. While you hold one, dots show where the basket would go. To cancel a drag, slide back to where it began. Sliding back from a second tap is a new drag, so that a stray tap can't spoil one: tap S, hold the R of STAR and slide to S, and RATS is read. On a keyboard, the arrows move, Space marks each end of a word, Escape cancels, Z undoes, R restarts and H gives one hint, however long it's held. While the keyboard's cursor shows, a word follows it and not the mouse. While the cat is out, the arrows leave the focus alone, so that Enter goes on.
 
+In a window of at least 1280 by 590, the house's title and note, the rooms' arrows, the listed words and the buttons are all in view without scrolling.
+
 The page is written in Stet, whose pages are experimental. It has only been tried in Chromium.
 
 ## The rules
@@ -136,6 +138,8 @@ Kept words are compared with the model in random houses, with and without damage
 Every game that can be played in any of the 1,109 houses is written as a link and read back. In the page, a friend's canvas is compared with the sender's, and links are tried with a win, with bad words, and over the visitor's own words. No test listens for the silence as one opens.
 
 Dragging, tapping and keys, Undo, saved progress, Houses, links, Share, where the buttons fit, the replay's timing and what's drawn have ordinary tests. So does the rule that the order in which pieces are listed changes nothing. A browser's refusal to copy is faked.
+
+The side panel is measured from 1280 by 590 up, with the longest list of words in each of the fourteen and in each size. That's with the fonts that the tests' machine has.
 
 The tests check the Sound button, but nobody has listened to the sounds.
 

@@ -239,6 +239,45 @@ dialog.modal h2 {
   font-size: 1.7rem;
 }
 
+/* On a laptop, the panel closes up so that it never scrolls. Its gaps grow with the window. */
+@media (min-width: 1280px) and (36rem < height <= 54rem) {
+  .game {
+    --spare: calc(100dvh - 36rem);
+  }
+
+  .masthead {
+    padding-top: calc(1rem + var(--spare) * 0.05);
+  }
+
+  h1 {
+    font-size: 1.7rem;
+  }
+
+  .story {
+    padding-top: calc(0.6rem + var(--spare) * 0.1);
+    padding-bottom: 0;
+  }
+
+  .story h2 {
+    margin: 0 0 0.2rem;
+    font-size: 1.5rem;
+  }
+
+  .note {
+    font-size: 1rem;
+    line-height: 1.35;
+  }
+
+  .compass {
+    row-gap: 0.35rem;
+    margin: calc(0.6rem + var(--spare) * 0.06) 0;
+  }
+
+  .controls {
+    padding-bottom: calc(0.75rem + var(--spare) * 0.07);
+  }
+}
+
 /* On a phone or an upright tablet, the house goes between the words and the buttons. */
 @media (max-aspect-ratio: 1 / 1), (max-width: 35rem) {
   .game {
