@@ -198,3 +198,33 @@ test "while the cat is out, no shortcut that leaves it out moves the focus, and 
   player.press("enter")
   expect player.tab.texts(css("h2")).last() == onward
 }
+
+fn win_by_keys() -> Player {
+  player = start()
+  player.press("right right space right right space")
+  wait(4s)
+  player
+}
+
+test "after a win, Space marks the cursor's square straight after Z or R" {
+  player = win_by_keys()
+  player.press("{each("z", "r")} space")
+  expect player.prompt() == "T…"
+}
+
+test "Enter goes on after a click on the house, during the last fall or after it" {
+  player = start()
+  player.hold((2, 7), (4, 7))
+  player.tab.pointer_up()
+  wait(each(400ms, 4s))
+  player.tap(5, 5)
+  player.press("enter")
+  expect player.title() == "Either Way"
+}
+
+test "after a win, Enter presses the button that Tab has moved to" {
+  player = win_by_keys()
+  player.press("tab enter")
+  expect player.tab.copied() is some(link) and link.ends_with("?house=1&words=cat-2-7-right")
+  expect player.title() == "Catnap"
+}
