@@ -228,3 +228,63 @@ test "after a win, Enter presses the button that Tab has moved to" {
   expect player.tab.copied() is some(link) and link.ends_with("?house=1&words=cat-2-7-right")
   expect player.title() == "Catnap"
 }
+
+test "whatever is done around a win, Space and Enter work the house or the button that was chosen" {
+  set_time_limit(10m)
+  var rng = random.new(1), outcomes = Set<Text>()
+  (player, other_button) = (start(), css("button:enabled:focus:not(.onward)"))
+  tab = player.tab
+  for _win in 0..30 {
+    tab.visit("/?house=1")
+    player.press("right right space right right space")
+    if rng.chance(0.5) { wait(4s) }
+    for _step in 0..rng.between(1, 3) {
+      match ["z", "r", "h", "tab", "shift+tab", "house", "note", "Undo", "Restart"][rng.below(9)] {
+        "house" => player.tap(5, 5)
+        "note" => tab.click(css(".note"))
+        "Undo" => if tab.is_enabled("Undo") { tab.click("Undo") }
+        "Restart" => if tab.is_enabled("Restart") { tab.click("Restart") }
+        key => player.press(key)
+      }
+    }
+
+    chosen = tab.texts(other_button)
+    wait(4s)
+    expect tab.texts(other_button) == chosen
+    if not chosen.is_empty() {
+      _ = outcomes.add("on a button")
+    } else if player.words_read().is_empty() {
+      is_on_t = tab.has_text(css("#cursor"), "T, in the Parlor")
+      had_cursor = tab.has_text(css("#cursor"), "column")
+      player.press("space")
+      expect (player.prompt() == "T…") == is_on_t and tab.has_text(css("#cursor"), "column")
+      _ = outcomes.add(if had_cursor { "marked" } else { "shown" })
+    } else {
+      player.press("enter")
+      expect player.title() == "Either Way"
+      _ = outcomes.add("went on")
+    }
+  }
+
+  expect outcomes.size == 4
+}
+
+test "Enter skips the last fall without going on, and a held Enter never goes on" {
+  player = start()
+  player.press("right right space right right")
+  player.tab.key_down("enter")
+  player.tab.key_up("enter")
+  player.tab.key_down("enter")
+  expect player.tab.is_visible("Next house")
+  player.tap(5, 5)
+  player.tab.key_repeat("enter")
+  expect player.title() == "Catnap"
+}
+
+test "Enter doesn't go on from behind a dialog" {
+  player = win_by_keys()
+  player.tab.click("Rules")
+  player.tab.click(css("dialog h2"))
+  player.press("enter")
+  expect player.title() == "Catnap"
+}
