@@ -6,7 +6,7 @@ A word puzzle in fourteen houses and a year's worth of new ones, whose rooms dis
     stet prove          # proves the rules
     stet test           # runs the tests, many of them in Chromium
 
-Drag along a word in any of four directions, or tap its first letter and then its last. While you hold one, dots show where the basket would go. To cancel a drag, slide back to where it began. Sliding back from a second tap is a new drag, so that a stray tap can't spoil one: tap S, hold the R of STAR and slide to S, and RATS is read. On a keyboard, the arrows move, Space marks each end of a word, Escape cancels, Z undoes, R restarts and H gives one hint, however long it's held. While the keyboard's cursor shows, a word follows it and not the mouse. While the cat is out, the arrows leave the focus alone, so that Enter goes on.
+Drag along a word in any of four directions, or tap its first letter and then its last. While you hold one, dots show where the basket would go. To cancel a drag, slide back to where it began. Sliding back from a second tap is a new drag, so that a stray tap can't spoil one: tap S, hold the R of STAR and slide to S, and RATS is read. On a keyboard, the arrows move, Space marks each end of a word, Escape cancels, Z undoes, R restarts and H gives one hint, however long it's held. While the keyboard's cursor shows, a word follows it and not the mouse. Space and Enter work the house unless the focus is on a button or a dialog is open, so they still work after Undo, Restart or a click. Once the cat is out and the fall is over, Enter goes on. If you've moved to another button, even during the fall, that keeps the focus, and the arrows leave it there.
 
 In a window of at least 1280 by 590, the house's title and note, the rooms' arrows, the listed words and the buttons are all in view without scrolling.
 
@@ -136,6 +136,8 @@ After each event of a page test, five claims in game.stet check that the words p
 Kept words are compared with the model in random houses, with and without damage. In the page they're tried through random mixes of words, Undo, Restart, reloads and visits, and with damaged text, two tabs and a full device. Two tabs also play at random while the device fills and empties, and after each step the change is saved or the page has just said that it isn't. Scores are damaged at random, and cut short at every byte.
 
 Every game that can be played in any of the 1,109 houses is written as a link and read back. In the page, a friend's canvas is compared with the sender's, and links are tried with a win, with bad words, and over the visitor's own words. No test listens for the silence as one opens.
+
+Space and Enter are tried after random keys and clicks around a win.
 
 Dragging, tapping and keys, Undo, saved progress, Houses, links, Share, where the buttons fit, the replay's timing and what's drawn have ordinary tests. So does the rule that the order in which pieces are listed changes nothing. A browser's refusal to copy is faked.
 

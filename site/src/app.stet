@@ -17,13 +17,13 @@ type Topic = houses | rules
 var topic: Topic? = none
 
 view Page() {
-  <main class="game dark" on.keydown={keys.handle(event)}>
+  <main class="game dark" on.keydown={keys.handle(event)} on.keydown.space={if keys.take_press(event) { keys.tap() }} on.keydown.enter={if keys.take_press(event) { press_enter() }}>
     <header class="masthead">
       <h1><em>"Down"</em>" Is Where You Read"</h1>
     </header>
     <Story/>
     <div class="stage"><Board/></div>
-    <Prompt on.houses={show_houses()}/>
+    <Prompt on.onward={go_on()}/>
     <Controls on.houses={show_houses()} on.rules={@topic = :rules}/>
     if @topic == :houses {
       <Modal title="Houses" on.close={@topic = none}>
@@ -35,6 +35,14 @@ view Page() {
     }
     <ShareNotices/>
   </main>
+}
+
+fn press_enter() {
+  if game.is_over { go_on() } else { keys.tap() }
+}
+
+fn go_on() {
+  if game.house_id.next() is some(next) { game.open_level(next) } else { show_houses() }
 }
 
 fn show_houses() {

@@ -19,6 +19,9 @@ fn press(event: PointerEvent) {
   if event.button != 0 or is_extra(event) { return }
   @held_by = event.id
   game.hide_cursor()
+
+  // A mouse does this by itself, but a finger would leave the focus on the last button.
+  if document.get_element_by_id("board") is some(canvas) { canvas.focus(prevent_scroll: true) }
   game.press(spot_under(event))
 }
 
@@ -97,8 +100,6 @@ pub view Board() {
     on.pointerup={release(event)}
     on.pointercancel={if not is_extra(event) { cancel() }}
     on.keyup={if event.key == "Tab" { game.show_cursor() }}
-    on.keydown.space.prevent={if not event.repeat { game.tap_cursor() }}
-    on.keydown.enter.prevent={if not event.repeat { game.tap_cursor() }}
   ></canvas>
   <p id="cursor" class="sr-only" aria-live="polite">
     if game.cursor is some(spot) { {wording.square(game.house, spot)} }

@@ -44,6 +44,7 @@ pub live house = @played.last()?.fall.house else @first_house
 pub live is_won = @house.is_cat_out()
 pub live is_stuck = not @is_won and readable_lines(@house).is_empty()
 pub live is_falling = @played.last() is some(last) and @seconds < duration(last)
+pub live is_over = @is_won and not @is_falling
 pub live can_undo = @history.can_undo()
 pub live selected = @selection.line(@house)
 

@@ -1,4 +1,5 @@
 // Playing from the keyboard.
+import page
 import widgets/shortcuts { Command, Listener }
 import ./game
 import ./rules/grid { Direction }
@@ -36,4 +37,19 @@ pub fn handle(event: KeyEvent) {
     // Asking again gives the whole word, so a key that's held down asks only once.
     :hint => if not event.repeat { game.ask_for_hint() }
   }
+}
+
+pub fn is_focus_taken() -> Bool { page.exists("button:enabled:focus, dialog") }
+
+// The focus is lost whenever its button goes or is disabled, so Space and Enter belong to the game
+// wherever nothing else has a use for them. Returns whether this is a new press for the game.
+pub fn take_press(event: KeyEvent) -> Bool {
+  if is_focus_taken() or (event.key == " " and page.exists(".story:focus")) { return false }
+  event.prevent_default()
+  not event.repeat
+}
+
+pub fn tap() {
+  game.tap_cursor()
+  if not game.is_won { Window.focus("board") }
 }

@@ -288,3 +288,15 @@ test "Enter doesn't go on from behind a dialog" {
   player.press("enter")
   expect player.title() == "Catnap"
 }
+
+test "a win by touch takes the focus from the last button, so that Enter goes on" {
+  player = start()
+  player.tab.click("Sound")
+  (c, t) = (player.pixel(2.0, 7.0), player.pixel(4.0, 7.0))
+  player.tab.finger_down(css("canvas"), c.0, c.1)
+  player.tab.finger_move(css("canvas"), t.0, t.1)
+  player.tab.finger_up()
+  wait(4s)
+  player.press("enter")
+  expect player.title() == "Either Way"
+}

@@ -1,6 +1,7 @@
 // The words and buttons around the canvas.
 import icons { Icon }
 import ./game
+import ./keys
 import ./levels
 import ./picture/rooms
 import ./progress
@@ -84,7 +85,7 @@ pub view Controls(on.houses, on.rules) {
   </div>
 }
 
-pub view Prompt(on.houses) {
+pub view Prompt(on.onward) {
   <div class="prompt">
     <p
       role="status"
@@ -92,14 +93,10 @@ pub view Prompt(on.houses) {
     >
       {message()}
     </p>
-    if game.is_won and not game.is_falling {
-      if game.house_id.next() is some(next) {
-        <button class="onward" autofocus on.click={game.open_level(next)}>
-          "Next house"<Icon name={icons.arrow_right}/>
-        </button>
-      } else {
-        <button class="onward" autofocus on.click={on.houses()}>"See all houses"</button>
-      }
+    if game.is_over {
+      <button id="onward" class="onward" on.mount={if not keys.is_focus_taken() { Window.focus("onward") }} on.click={on.onward()}>
+        if game.house_id.next() is none { "See all houses" } else { "Next house"<Icon name={icons.arrow_right}/> }
+      </button>
     }
   </div>
 }
