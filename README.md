@@ -6,7 +6,7 @@ A word puzzle in fourteen houses and a year's worth of new ones, whose rooms dis
     stet prove          # proves the rules
     stet test           # runs the tests, many of them in Chromium
 
-Drag along a word in any of four directions, or tap its first letter and then its last. While you hold one, dots show where the basket would go. To cancel a drag, slide back to where it began. Sliding back from a second tap is a new drag, so that a stray tap can't spoil one: tap S, hold the R of STAR and slide to S, and RATS is read. On a keyboard, the arrows move, Space marks each end of a word, Escape cancels, Z undoes, R restarts and H gives one hint, however long it's held. While the keyboard's cursor shows, a word follows it and not the mouse. Space and Enter work the house unless the focus is on a button or a dialog is open, so they still work after Undo, Restart or a click. Once the cat is out and the fall is over, Enter goes on. If you've moved to another button, even during the fall, that keeps the focus, and the arrows leave it there.
+Drag along a word in any of four directions, or tap its first letter and then its last. While you hold one, dots show where the basket would go. To cancel a drag, slide back to where it began. Sliding back from a second tap is a new drag, so that a stray tap can't spoil one: tap S, hold the R of STAR and slide to S, and RATS is read. On a keyboard, the arrows move, Space marks each end of a word, Escape cancels, Z undoes, R restarts and H gives one hint, however long it's held. While the keyboard's cursor shows, a word follows it and not the mouse. Space and Enter work the house unless the focus is on a button or a dialog is open, so they still work after Undo, Restart or a click. Once the cat is out and the fall is over, Enter goes on. But if you've moved to another button, even during the fall, the focus stays there, and the arrows leave it alone.
 
 In a window of at least 1280 by 590, the house's title and note, the rooms' arrows, the listed words and the buttons are all in view without scrolling.
 

@@ -17,7 +17,12 @@ type Topic = houses | rules
 var topic: Topic? = none
 
 view Page() {
-  <main class="game dark" on.keydown={keys.handle(event)} on.keydown.space={if keys.take_press(event) { keys.tap() }} on.keydown.enter={if keys.take_press(event) { press_enter() }}>
+  <main
+    class="game dark"
+    on.keydown={keys.handle(event)}
+    on.keydown.space={if keys.take_press(event) { keys.tap() }}
+    on.keydown.enter={if keys.take_press(event) { press_enter() }}
+  >
     <header class="masthead">
       <h1><em>"Down"</em>" Is Where You Read"</h1>
     </header>

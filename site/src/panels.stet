@@ -94,8 +94,17 @@ pub view Prompt(on.onward) {
       {message()}
     </p>
     if game.is_over {
-      <button id="onward" class="onward" on.mount={if not keys.is_focus_taken() { Window.focus("onward") }} on.click={on.onward()}>
-        if game.house_id.next() is none { "See all houses" } else { "Next house"<Icon name={icons.arrow_right}/> }
+      <button
+        id="onward"
+        class="onward"
+        on.mount={if not keys.is_focus_taken() { Window.focus("onward") }}
+        on.click={on.onward()}
+      >
+        if game.house_id.next() is none {
+          "See all houses"
+        } else {
+          "Next house"<Icon name={icons.arrow_right}/>
+        }
       </button>
     }
   </div>
