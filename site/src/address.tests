@@ -221,3 +221,12 @@ test "a win that was sent shows the cat out and earns nothing, but one that's fi
   player.tab.click("Houses")
   expect player.tab.texts(css(".street small"))[5] == "★ Out in 3"
 }
+
+test "choosing the open house in Houses leaves its sent words, and coming back gives one's own" {
+  set_time_limit(120s)
+  player = with_own_word()
+  player.tab.visit("/?house=6&words=tap-6-4-down")
+  expect player.open_house(5).words_read() == ["TAP ↓"] and player.prompt() == were_sent
+  expect player.tab.address() == "/?house=6&words=tap-6-4-down"
+  expect player.open_house(0).open_house(5).words_read() == ["POO →"]
+}

@@ -210,3 +210,23 @@ test "a room's floorboards move to the side that a word was read toward, and no 
   wait(4s)
   expect player.color(7.47, 1.0) == boards and player.color(2.47, 1.0).r < 200
 }
+
+test "a drag is dropped on a switch to another tab" {
+  player = start()
+  player.hold((2, 7), (4, 7))
+  player.tab.hide()
+  player.tab.show()
+  player.tab.pointer_up()
+  expect player.words_read().is_empty()
+  expect player.prompt() == "Drag along a word, or tap its first and last letters."
+}
+
+test "the page counts the pieces that were caught circling, and again after a reload" {
+  player = start_at(6)
+  player.drag((7, 1), (5, 1))
+  player.drag((3, 6), (5, 6))
+  said = "After PEW, the Kitchen falls to the right. 6 pieces got caught circling."
+  expect player.prompt() == said
+  player.reload()
+  expect player.prompt() == said
+}

@@ -1,5 +1,5 @@
 import random
-import test_tabs { becomes_true, css, wait }
+import test_tabs { becomes_true, css, open_tab, wait }
 import ./helpers { Player, looking_at, start, start_at }
 import ./levels
 import ./rules/solver { solve }
@@ -299,4 +299,42 @@ test "a win by touch takes the focus from the last button, so that Enter goes on
   wait(4s)
   player.press("enter")
   expect player.title() == "Either Way"
+}
+
+test "a screen reader is told what's under the cursor, and whether it's by the front door" {
+  player = looking_at(open_tab("/?house=3"), 2)
+  for (pressed, told) in [
+    ("space", "The cat, in the Parlor, column 1, row 2"),
+    ("right right right up", "A stair, column 4, row 1"),
+    ("right right", "Nothing, in the Kitchen, by the front door, column 6, row 1"),
+    ("up", "Nothing, in the Kitchen, by the front door, column 6, row 1"),
+  ] {
+    player.press(pressed)
+    expect player.tab.texts(css("#cursor")) == [told]
+  }
+}
+
+test "Enter goes on from a win that was sent, which earns nothing" {
+  player = looking_at(open_tab("/?house=1&words=cat-2-7-right"), 0)
+  player.press("enter")
+  expect player.title() == "Either Way" and player.tab.address() == "/?house=2"
+  player.tab.click("Houses")
+  expect player.tab.has_text(css("dialog"), "You've solved 0 of 14.")
+}
+
+test "Space is left to a story that Tab has stopped at, and Enter isn't" {
+  player = start()
+  player.tab.resize(568, 200)
+  player.press("tab space")
+  expect player.tab.is_focused(css(".story")) and not player.tab.has_text(css("#cursor"), "column")
+  player.press("enter")
+  expect player.tab.is_focused(css("canvas")) and player.tab.has_text(css("#cursor"), "column")
+}
+
+test "a key that works the house scrolls it into view" {
+  tab = start().tab
+  tab.resize(320, 150)
+  expect tab.bounding_box(css("canvas")).y > 150.0
+  tab.press(each("right", "space"))
+  expect tab.is_focused(css("canvas")) and tab.bounding_box(css("canvas")).y < 150.0
 }

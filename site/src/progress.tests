@@ -496,3 +496,40 @@ test "a damaged score that names another house neither earns nor spoils that one
   text = `{"fewest_words":{"Catnap":1,"Back Stairs":?}}`.replace("?", inner)
   expect read_progress(text) == read_progress(`{"fewest_words":{"Catnap":1}}`)
 }
+
+test "scores, the fourteen's words and the new houses' words are saved as just these texts" {
+  set_time_limit(120s)
+  player = start()
+  player.drag((2, 7), (4, 7))
+  read_tap(player.open_house(5))
+  player.open_number(:villa, 12).drag((1, 5), (4, 5))
+  expect player.tab.stored_keys(:local).sorted() == ["new-words", "progress", "words"]
+  expect player.tab.stored(:local, "progress")
+    == `{"fewest_words":{"Catnap":1},"last_opened":"Villa 12"}`
+  expect player.tab.stored(:local, "words")
+    == `{"title":"Back Stairs","words":[{"word":"TAP","column":6,"row":4,"direction":"down"}]}`
+  expect player.tab.stored(:local, "new-words")
+    == `{"title":"Villa 12","words":[{"word":"MOTH","column":1,"row":5,"direction":"right"}]}`
+}
+
+test "a word brings back a notice that was dismissed, a visit doesn't, and both words are saved" {
+  set_time_limit(120s)
+  var player = start_at(5)
+  player.tab.set_storage_full(true)
+  read_tap(player)
+  player.tab.click("Dismiss")
+  player = player.open_house(2)
+  expect not player.tab.is_visible(not_saved)
+  while_full(player, () => read_lemon(player))
+  player.open_house(0).reload()
+  expect player.open_house(5).words_read() == ["TAP ↓"]
+  expect player.open_house(2).words_read() == ["LEMON →"]
+}
+
+test "a visit that can't be saved brings the notice only if nothing else is waiting" {
+  set_time_limit(120s)
+  player = start()
+  while_full(player, () => _ = player.open_house(5))
+  player.tab.set_storage_full(true)
+  expect not player.open_house(2).tab.is_visible(not_saved)
+}
