@@ -34,6 +34,11 @@ pub fn HouseSize.houses(self) -> List<HouseId> {
 pub const by_title: Map<Text, HouseId> =
   Map.of(originals + HouseSize.all.flat_map(size => size.houses()), id => (id.title(), id))
 
+// The first house whose title is in quotes in this text, which may be damaged JSON.
+pub fn first_quoted_in(text: Str) -> HouseId? {
+  by_title.get(try text.split('"').list().first_where(part => by_title.has(part)))
+}
+
 pub fn HouseId.level(self) -> Level {
   match self {
     :original(index) => levels.all[index]

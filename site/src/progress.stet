@@ -1,13 +1,12 @@
 // What the browser remembers between visits. Levels go by title, so that they can be reordered.
-import json { Json }
+import json
 import storage
 import widgets/toasts
 import ./catalog { HouseId }
 import ./rules/resuming { KeptWord, resume }
 import ./rules/turn { Turn }
-
-data Progress { fewest_words: Map<Text, Int> = Map(), last_opened: Text = "" }
-Progress is Json
+import ./saving/kept_words { HalfPlayed, from_lines, put_words, to_lines, words_in }
+import ./saving/scores { Progress, read_progress }
 
 // The slots only read, and `write` saves. A slot whose own save has failed stops hearing other
 // tabs.
@@ -17,26 +16,6 @@ live saved = storage.slot(
   from_text: read_progress,
   on.outside_change: drop_overtaken(),
 )
-
-fn read_progress(text: Str) -> Progress? { json.try_decode<Progress>(text) else salvage(text) }
-
-// No title has a comma, so each entry can be read by itself, whatever has happened to the others.
-fn salvage(text: Str) -> Progress {
-  var progress = Progress {}
-  for entry in text.split(',') {
-    id = house_named_in(entry) else continue
-    if entry.contains(`"last_opened"`) { progress.last_opened = id.title() }
-    score = entry.cut_text("\"{id.title()}\":").1 else continue
-    words = score.cut('}').0.trim().parse_digits(10) else continue
-    if words >= id.par() { progress.add_win(id, words) }
-  }
-
-  progress
-}
-
-fn house_named_in(text: Str) -> HouseId? {
-  catalog.by_title.get(try text.split('"').list().first_where(part => catalog.by_title.has(part)))
-}
 
 pub live solved_count = catalog.originals.count(id => best(id) is not none)
 
@@ -55,12 +34,6 @@ pub fn best(id: HouseId) -> Int? { @counted.best(id) }
 
 pub fn has_star(id: HouseId) -> Bool { best(id) == id.par() }
 
-// Nobody can beat the par, so a score that does is stale or damaged.
-fn Progress.best(self, id: HouseId) -> Int? {
-  words = try @fewest_words.get(id.title())
-  if words >= id.par() { words } else { none }
-}
-
 pub fn last_opened() -> HouseId {
   catalog.by_title.get(@saved.value.last_opened) else :original(0)
 }
@@ -69,29 +42,6 @@ pub fn record_visit(id: HouseId) { save(:visit(id)) }
 
 pub fn record_win(id: HouseId, words: Int) { save(:win(id, words)) }
 
-fn Progress.add_win(edit self, id: HouseId, words: Int) {
-  // A win changes no score that's saved under another title.
-  claim every other: Text {
-    other == id.title() or @fewest_words.get(other) == old @fewest_words.get(other)
-  }
-
-  // A real win counts, and never makes the house's best worse.
-  claim if words >= id.par() {
-    @best(id) is some(best) and best <= words and (best == words or best == (old self).best(id))
-  }
-
-  claim if words >= id.par() and (old self).best(id) is some(before) {
-    @best(id) is some(best) and best <= before
-  }
-
-  @fewest_words[id.title()] = min(words, @best(id) else words)
-}
-
-data HalfPlayed { title: Text, words: List<KeptWord> }
-HalfPlayed is Json { is_saved = true }
-
-// These are saved apart from the scores, with a line for each house, so that damage to one house's
-// words loses nothing else.
 live half_played = storage.slot(
   "words",
   List<HalfPlayed>(),
@@ -107,27 +57,14 @@ live new_half_played = storage.slot(
   on.outside_change: drop_overtaken(),
 )
 
-// A line that can't be read is slow to refuse, so this tries only one for each house.
-fn from_lines(text: Str) -> List<HalfPlayed>? {
-  var tried = Set<HouseId>(), houses = List<HalfPlayed>()
-  for line in text.lines() {
-    id = house_named_in(line) else continue
-    if tried.add(id) and json.try_decode<HalfPlayed>(line) is some(house) { houses.push(house) }
-  }
-
-  houses
-}
-
-fn to_lines(houses: List<HalfPlayed>) -> Text { houses.map(house => json.encode(house)).join("\n") }
-
-pub fn kept_turns(id: HouseId) -> List<Turn> { resume(id.level().house(), kept_words(id)) }
+pub fn kept_turns(id: HouseId) -> List<Turn> { resume(id.level().house(), words_for(id)) }
 
 // Words that are stale or damaged don't count, since the house would open at its start.
 pub fn is_half_played(id: HouseId) -> Bool {
-  not kept_words(id).is_empty() and not kept_turns(id).is_empty()
+  not words_for(id).is_empty() and not kept_turns(id).is_empty()
 }
 
-fn kept_words(id: HouseId) -> List<KeptWord> {
+fn words_for(id: HouseId) -> List<KeptWord> {
   for it in @unsaved {
     if it.change is :words(house, words) and house == id { return words }
   }
@@ -139,10 +76,6 @@ fn saved_words(id: HouseId) -> List<KeptWord> {
   words_in(if id is :original(_) { @half_played.value } else { @new_half_played.value }, id.title())
 }
 
-fn words_in(houses: [HalfPlayed], title: Str) -> List<KeptWord> {
-  houses.first_where(house => house.title == title)?.words else []
-}
-
 // A tab that was asleep hasn't heard what the others have saved.
 pub fn catch_up() {
   @saved.read_again()
@@ -152,18 +85,6 @@ pub fn catch_up() {
 }
 
 pub fn record_words(id: HouseId, words: [KeptWord]) { save(:words(id, words)) }
-
-fn put_words(edit houses: List<HalfPlayed>, title: Str, words: [KeptWord]) {
-  claim words_in(houses, title) == words
-
-  // No other house's words change.
-  claim every other: Text {
-    other == title or words_in(houses, other) == words_in(old houses, other)
-  }
-
-  houses.retain(house => house.title != title)
-  if not words.is_empty() { houses.push(HalfPlayed { title, words }) }
-}
 
 type Change = visit(HouseId) | win(HouseId, words: Int) | words(HouseId, List<KeptWord>)
 
