@@ -1,9 +1,12 @@
+import json
 import random { Rng }
 import test_tabs { becomes_true, css, open_blank_tab, open_tab, wait }
 import ./helpers { Player, looking_at, start, start_at, start_in }
 import ./levels
 import ./rules/agreement { Twins, reading_of }
 import ./rules/grid { Line }
+import ./saving/kept_words { from_lines, words_in }
+import ./saving/scores { Progress, read_progress }
 
 with test_tabs
 
