@@ -1,6 +1,7 @@
 // The canvas, and the pointer on it.
 import browser
 import ./game
+import ./keys
 import ./picture/scene { Scene }
 import ./picture/space { Camera }
 import ./rules/grid { Spot }
@@ -20,8 +21,9 @@ fn press(event: PointerEvent) {
   @held_by = event.id
   game.hide_cursor()
 
-  // A mouse does this by itself, but a finger would leave the focus on the last button.
-  if document.get_element_by_id("board") is some(canvas) { canvas.focus(prevent_scroll: true) }
+  // A mouse does this by itself, but a finger would leave the focus on the last button. Scrolling
+  // would move the house under that finger.
+  keys.focus_house(scrolls_into_view: false)
   game.press(spot_under(event))
 }
 
@@ -99,7 +101,7 @@ pub view Board() {
     on.pointermove={move(event)}
     on.pointerup={release(event)}
     on.pointercancel={if not is_extra(event) { cancel() }}
-    on.keyup={if event.key == "Tab" { game.show_cursor() }}
+    on.keyup={keys.release_on_house(event)}
   ></canvas>
   <p id="cursor" class="sr-only" aria-live="polite">
     if game.cursor is some(spot) { {wording.square(game.house, spot)} }

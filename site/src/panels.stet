@@ -10,11 +10,7 @@ import ./sound
 import ./wording
 
 pub view Story() {
-  // In a small window this scrolls, and Tab stops here. The arrows are then its own.
-  <section
-    class="story"
-    on.keydown={if event.key.starts_with("Arrow") { event.stop_propagation() }}
-  >
+  <section class="story">
     <p class="eyebrow">
       match game.house_id {
         :original(index) => "House {index + 1} of {levels.all.size}"
@@ -94,12 +90,7 @@ pub view Prompt(on.onward) {
       {message()}
     </p>
     if game.is_over {
-      <button
-        id="onward"
-        class="onward"
-        on.mount={if not keys.is_focus_taken() { Window.focus("onward") }}
-        on.click={on.onward()}
-      >
+      <button id="onward" class="onward" on.mount={keys.focus_onward()} on.click={on.onward()}>
         if game.house_id.next() is none {
           "See all houses"
         } else {
