@@ -1,5 +1,5 @@
 import test_tabs { css, open_blank_tab, open_tab, wait }
-import ./helpers { Player, looking_at, looking_into, start, start_at, start_in }
+import ./helpers { Player, house_number, looking_into, start, start_in }
 
 with test_tabs
 
@@ -61,7 +61,7 @@ test "a link opens with the visitor's own words, and a broken one loses none" {
   expect listed.size == 1 and player.words_read() == listed
   player.tab.visit("/?house=castle-1")
   expect player.prompt() == "There's no such house." and player.words_read() == listed
-  expect player.open_house(0).prompt() == first_prompt
+  expect player.open(house_number(1)).prompt() == first_prompt
 }
 
 test "the address follows the open house, and adds nothing to the history" {
@@ -69,8 +69,8 @@ test "the address follows the open house, and adds nothing to the history" {
   player = start()
   expect player.tab.address() == "/?house=1"
   player.tab.visit("/?house=3")
-  expect player.open_number(:cottage, 7).tab.address() == "/?house=cottage-7"
-  expect player.open_house(5).tab.address() == "/?house=6"
+  expect player.open(:new(:cottage, 7)).tab.address() == "/?house=cottage-7"
+  expect player.open(house_number(6)).tab.address() == "/?house=6"
   player.tab.back()
   expect player.tab.address() == "/?house=1" and player.title() == "Catnap"
 }
@@ -78,7 +78,7 @@ test "the address follows the open house, and adds nothing to the history" {
 test "a reload keeps a tab's own house, whatever another tab has opened" {
   set_time_limit(120s)
   player = start_in(:new(:villa, 12))
-  _ = looking_into(open_tab("/?house=6"), :original(5))
+  _ = looking_into(open_tab("/?house=6"), house_number(6))
   player.tab.reload()
   expect player.title() == "Villa 12"
 }
@@ -91,7 +91,7 @@ const dont_fit = "Those words don't fit this house."
 test "a link's words are listed, and are still there after a reload" {
   set_time_limit(120s)
   tab = open_tab(two_words)
-  player = looking_at(tab, 5)
+  player = looking_into(tab, house_number(6))
   for _visit in 0..2 {
     expect player.title() == "Back Stairs" and player.words_read() == ["TAP ↓", "LOOPS ←"]
     expect player.compass().contains("← Library") and player.prompt() == were_sent
@@ -102,7 +102,7 @@ test "a link's words are listed, and are still there after a reload" {
 
 test "sent words can be undone one at a time, and a reload keeps the place" {
   set_time_limit(120s)
-  player = looking_at(open_tab(two_words), 5)
+  player = looking_into(open_tab(two_words), house_number(6))
   player.tab.click("Undo")
   player.reload()
   expect player.words_read() == ["TAP ↓"] and player.compass().contains("↓ Library")
@@ -115,7 +115,7 @@ test "sent words can be undone one at a time, and a reload keeps the place" {
 
 test "a tap or a hint ends the message, and a reload after it still has the sent words" {
   set_time_limit(120s)
-  player = looking_at(open_tab(two_words), 5)
+  player = looking_into(open_tab(two_words), house_number(6))
   player.tap(0, 0)
   expect player.prompt() == "After LOOPS, the Library falls to the left."
   player.reload()
@@ -132,7 +132,8 @@ test "a link in capitals opens, and its words don't follow the visitor to anothe
   expect player.tab.address() == "/?house=mansion-7&words=gab-8-7-right"
   player.tab.click("Hint")
   expect player.prompt() == "There's no way out from here. Undo 1 word."
-  expect player.open_house(2).words_read().is_empty() and player.tab.address() == "/?house=3"
+  expect player.open(house_number(3)).words_read().is_empty()
+    and player.tab.address() == "/?house=3"
 }
 
 test "words that don't fit open the house at its start, and the page says so" {
@@ -148,7 +149,7 @@ test "words that don't fit open the house at its start, and the page says so" {
     "%ff%00%ed%a0%80%#%",
     "tap-6-4-down.".repeat(1000) + "tap-6-4-down",
   )
-  player = looking_at(open_tab("/?house=6&words={words}"), 5)
+  player = looking_into(open_tab("/?house=6&words={words}"), house_number(6))
   expect player.title() == "Back Stairs" and player.words_read().is_empty()
   expect player.compass() == "← Parlor, ↑ Library, ↓ Attic" and player.prompt() == dont_fit
   expect player.tab.address() == "/?house=6" and player.tab.count(css(".is-refusal")) == 1
@@ -163,14 +164,14 @@ test "words are ignored in a link with no house, or no such house, even where th
     ("/?house=castle-1&words=cat-2-7-right", "There's no such house."),
     ("/?words=cat-2-7-right", first_prompt),
   )
-  player = looking_at(open_tab(address), 0)
+  player = looking_into(open_tab(address), house_number(1))
   expect player.title() == "Catnap" and player.words_read().is_empty()
   expect player.prompt() == message and player.tab.address() == "/?house=1"
 }
 
 // The visitor has read POO in house 6.
 fn with_own_word() -> Player {
-  player = start_at(5)
+  player = start_in(house_number(6))
   player.drag((2, 6), (4, 6))
   player
 }
@@ -181,19 +182,19 @@ test "looking at a link, whether it fits or not, leaves the visitor's own words 
   player.tab.visit("/?house=6&words=pat-6-4-down")
   expect player.words_read() == ["POO →"] and player.prompt() == dont_fit
   player.tab.visit(each(two_words, way_out))
-  looking_at(player.tab, 5).tap(0, 0)
+  looking_into(player.tab, house_number(6)).tap(0, 0)
   player.press("h")
   player.reload()
   expect player.words_read()[..2] == ["TAP ↓", "LOOPS ←"]
-  expect looking_at(open_tab("/?house=6"), 5).words_read() == ["POO →"]
-  expect player.open_house(2).open_house(5).words_read() == ["POO →"]
+  expect looking_into(open_tab("/?house=6"), house_number(6)).words_read() == ["POO →"]
+  expect player.open(house_number(3)).open(house_number(6)).words_read() == ["POO →"]
 }
 
 test "reading on, Undo and Restart each make what's listed the visitor's own" {
   set_time_limit(5m)
   player = with_own_word()
   player.tab.visit("/?house=6&words=tap-6-4-down")
-  _ = looking_at(player.tab, 5)
+  _ = looking_into(player.tab, house_number(6))
   step = each("read", "z", "r", "r z")
   if step == "read" { player.drag((5, 6), (1, 6)) } else { player.press(step) }
   expect player.tab.address() == "/?house=6"
@@ -207,7 +208,7 @@ test "reading on, Undo and Restart each make what's listed the visitor's own" {
 
 test "a win that was sent shows the cat out and earns nothing, but one that's finished counts" {
   set_time_limit(120s)
-  player = looking_at(open_tab(way_out), 5)
+  player = looking_into(open_tab(way_out), house_number(6))
   player.tab.reload()
   expect player.words_read() == ["TAP ↓", "LOOPS ←", "TOO ↓"] and player.prompt() == were_sent
   expect player.tab.is_visible("Next house") and player.tab.is_disabled("Hint")
@@ -216,7 +217,7 @@ test "a win that was sent shows the cat out and earns nothing, but one that's fi
   player.tab.click(css(".street button", showing: "6. Back Stairs"))
   expect player.words_read().is_empty() and player.tab.address() == "/?house=6"
   player.tab.visit(two_words)
-  looking_at(player.tab, 5).drag((1, 4), (1, 6))
+  looking_into(player.tab, house_number(6)).drag((1, 4), (1, 6))
   expect player.prompt() == "Out in 3 words, and still asleep."
   player.tab.click("Houses")
   expect player.tab.texts(css(".street small"))[5] == "★ Out in 3"
@@ -226,7 +227,7 @@ test "choosing the open house in Houses leaves its sent words, and coming back g
   set_time_limit(120s)
   player = with_own_word()
   player.tab.visit("/?house=6&words=tap-6-4-down")
-  expect player.open_house(5).words_read() == ["TAP ↓"] and player.prompt() == were_sent
+  expect player.open(house_number(6)).words_read() == ["TAP ↓"] and player.prompt() == were_sent
   expect player.tab.address() == "/?house=6&words=tap-6-4-down"
-  expect player.open_house(0).open_house(5).words_read() == ["POO →"]
+  expect player.open(house_number(1)).open(house_number(6)).words_read() == ["POO →"]
 }

@@ -1,7 +1,6 @@
 import test_tabs { TestColor, css, wait }
-import ./helpers { looking_at, start, start_at }
-import ./levels
-import ./rules/solver { solve }
+import ./catalog
+import ./helpers { house_number, looking_into, start, start_in }
 
 with test_tabs
 
@@ -51,7 +50,7 @@ test "a wrong turn can be undone, and so can a restart" {
   var player = start()
   player.drag((2, 7), (4, 7))
   player.tab.click("Next house")
-  player = looking_at(player.tab, 1)
+  player = looking_into(player.tab, house_number(2))
   player.tap(4, 3)
   player.tap(7, 3)
   wait(4s)
@@ -67,7 +66,7 @@ test "a wrong turn can be undone, and so can a restart" {
 }
 
 test "Undo takes back one word at a time, and never reaches into another house" {
-  var player = start_at(4)
+  var player = start_in(house_number(5))
   player.drag((5, 3), (3, 3))
   (compass, row) = (player.compass(), player.shown_row(3))
   player.drag((3, 3), (5, 3))
@@ -75,9 +74,7 @@ test "Undo takes back one word at a time, and never reaches into another house" 
   wait(400ms)
   expect player.words_read() == ["RAW ←"]
   expect player.compass() == compass and player.shown_row(3) == row
-  player.tab.click("Houses")
-  player.tab.click(css(".street button", showing: "1. Catnap"))
-  player = looking_at(player.tab, 0)
+  player = player.open(house_number(1))
   expect player.tab.is_disabled("Undo")
   player.press("z")
   expect player.words_read().is_empty()
@@ -148,7 +145,7 @@ test "a block has an arrow on the side that it would fall toward" {
 }
 
 test "blocks that circle the house stop in a line behind the first one that's caught" {
-  player = start_at(6)
+  player = start_in(house_number(7))
   player.drag((8, 1), (5, 1))
   expect player.prompt()
     == "After FLOW, the Library falls to the left. 1 piece got caught circling."
@@ -160,15 +157,12 @@ test "blocks that circle the house stop in a line behind the first one that's ca
 test "every house can be played through with the pointer, without waiting for things to land" {
   set_time_limit(5m)
   tab = start().tab
-  for index, level in levels.all {
-    player = looking_at(tab, index)
-    for line in solve(level.house()) else [] {
-      player.hold((line.start.x, line.start.y), (line.end().x, line.end().y))
-      tab.pointer_up()
-    }
+  for id in catalog.originals {
+    player = looking_into(tab, id)
+    for line in player.way_out() { player.read(line) }
 
     player.tap(2, 2)
-    expect player.words_read().size == level.par
+    expect player.words_read().size == id.par()
     tab.click(css(".onward"))
   }
 
@@ -177,10 +171,10 @@ test "every house can be played through with the pointer, without waiting for th
 }
 
 test "the largest house fits a phone either way up, and can be played there" {
-  tab = start_at(13).tab
+  tab = start_in(house_number(14)).tab
   (width, height) = each((360, 640), (740, 360))
   tab.resize(width, height, pixel_ratio: 2.0)
-  player = looking_at(tab, 13)
+  player = looking_into(tab, house_number(14))
   before = tab.bounding_box(css("canvas"))
   player.drag((6, 4), (10, 4))
   expect player.words_read() == ["STEEP →"] and tab.bounding_box(css("canvas")) == before
@@ -191,11 +185,11 @@ test "the largest house fits a phone either way up, and can be played there" {
 
 test "random clicks and keys never break the page" {
   set_time_limit(5m)
-  start_at(6).tab.run_random_steps(40)
+  start_in(house_number(7)).tab.run_random_steps(40)
 }
 
 test "a room's floorboards move to the side that a word was read toward, and no other room's do" {
-  player = start_at(1)
+  player = start_in(house_number(2))
   boards = TestColor { r: 0xff, g: 0xee, b: 0xc7, a: 255 }
   expect player.color(7.47, 1.0) != boards
   player.hold((4, 3), (7, 3))
@@ -222,7 +216,7 @@ test "a drag is dropped on a switch to another tab" {
 }
 
 test "the page counts the pieces that were caught circling, and again after a reload" {
-  player = start_at(6)
+  player = start_in(house_number(7))
   player.drag((7, 1), (5, 1))
   player.drag((3, 6), (5, 6))
   said = "After PEW, the Kitchen falls to the right. 6 pieces got caught circling."

@@ -1,6 +1,5 @@
 import test_tabs { BrowserTab, TestColor, css, open_blank_tab, open_tab, wait }
-import ./catalog { HouseId, HouseSize, Number }
-import ./levels
+import ./catalog { HouseId }
 import ./picture/space { Camera }
 import ./rules/grid { Line }
 import ./rules/solver { solve }
@@ -10,9 +9,11 @@ import ./wording
 // A tab, the house that it's showing, and where that house's squares are.
 pub data Player { tab: BrowserTab, id: HouseId, camera: Camera }
 
-pub fn start() -> Player { looking_at(open_tab("/"), 0) }
+// One of the fourteen, by the number that the page gives it, from 1.
+pub fn house_number(number: Int) -> HouseId { catalog.originals[number - 1] }
 
-pub fn start_at(level: Int) -> Player { start_in(:original(level)) }
+// A first visit, with nothing saved.
+pub fn start() -> Player { looking_into(open_tab("/"), house_number(1)) }
 
 pub fn start_in(id: HouseId) -> Player {
   tab = open_blank_tab()
@@ -21,8 +22,7 @@ pub fn start_in(id: HouseId) -> Player {
   looking_into(tab, id)
 }
 
-pub fn looking_at(tab: BrowserTab, level: Int) -> Player { looking_into(tab, :original(level)) }
-
+// Takes up a tab that's already showing this house, at the size that it is now.
 pub fn looking_into(tab: BrowserTab, id: HouseId) -> Player {
   tab.set_frame_rate(3)
   wait(700ms)
@@ -30,17 +30,18 @@ pub fn looking_into(tab: BrowserTab, id: HouseId) -> Player {
   Player { tab, id, camera: Camera(id.level().house().plan, box.width, box.height) }
 }
 
-pub fn Player.open_house(self, level: Int) -> Player {
+// Chooses a house in Houses.
+pub fn Player.open(self, id: HouseId) -> Player {
   @tab.click("Houses")
-  @tab.click(css(".street button", showing: "{level + 1}. {levels.all[level].title}"))
-  looking_at(@tab, level)
-}
+  match id {
+    :original(index) => @tab.click(css(".street button", showing: "{index + 1}. {id.title()}"))
+    :new(size, number) => {
+      @tab.type("{size.title} number", "{number}")
+      @tab.press("enter")
+    }
+  }
 
-pub fn Player.open_number(self, size: HouseSize, number: Number) -> Player {
-  @tab.click("Houses")
-  @tab.type("{size.title} number", "{number}")
-  @tab.press("enter")
-  looking_into(@tab, :new(size, number))
+  looking_into(@tab, id)
 }
 
 pub fn Player.reload(self) {

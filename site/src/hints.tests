@@ -1,5 +1,5 @@
 import test_tabs { wait }
-import ./helpers { start_at, start_in }
+import ./helpers { house_number, start_in }
 import ./keys { commands }
 import ./levels
 import ./rules/agreement { Twins }
@@ -36,7 +36,7 @@ test "wherever a player can get to, a hint starts a shortest way out, or undoes 
 }
 
 test "a hint gives the first letter, and then the word" with test_tabs {
-  player = start_at(1)
+  player = start_in(house_number(2))
   player.tab.click("Hint")
   wait(400ms)
   expect player.prompt() == "Start at the green R. Ask again for the whole word."
@@ -48,7 +48,7 @@ test "a hint gives the first letter, and then the word" with test_tabs {
 }
 
 test "a hint says how far to go back, and is dropped when the house changes" with test_tabs {
-  player = start_at(1)
+  player = start_in(house_number(2))
   player.tab.click("Hint")
   player.drag((4, 3), (7, 3))
   player.tab.click("Hint")
@@ -61,7 +61,7 @@ test "a hint says how far to go back, and is dropped when the house changes" wit
 }
 
 test "holding H gives only the first letter, and a second press gives the word" with test_tabs {
-  player = start_at(2)
+  player = start_in(house_number(3))
   player.tab.key_down("h")
   for _repeat in 0..3 { player.tab.key_repeat("h") }
   expect player.prompt() == "Start at the green L. Ask again for the whole word."
@@ -72,7 +72,7 @@ test "holding H gives only the first letter, and a second press gives the word" 
 
 test "a press is one hint, whichever key asks for it and however long it's held" with test_tabs {
   set_time_limit(120s)
-  player = start_at(2)
+  player = start_in(house_number(3))
   shortcuts = commands.filter(command => command.id == :hint).map(command => "{command.keys}")
   for key in shortcuts + ["enter", "space"] {
     for repeats in [0, 1, 2, 7] {

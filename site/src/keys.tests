@@ -1,8 +1,6 @@
 import random
 import test_tabs { becomes_true, css, open_tab, wait }
-import ./helpers { Player, looking_at, start, start_at }
-import ./levels
-import ./rules/solver { solve }
+import ./helpers { Player, house_number, looking_into, start, start_in }
 
 with test_tabs
 
@@ -62,7 +60,7 @@ test "a word isn't promised while the cursor is past its end, where Space wouldn
 }
 
 test "Space reads the word that's shown, even if the mouse has moved since the cursor did" {
-  player = start_at(1)
+  player = start_in(house_number(2))
   player.press("right down left space right right right")
   player.point(5, 3)
   expect player.prompt() == "STAR will make the Parlor fall to the right."
@@ -71,7 +69,7 @@ test "Space reads the word that's shown, even if the mouse has moved since the c
 }
 
 test "when the cursor appears, a word that the mouse was over is no longer promised" {
-  player = start_at(1)
+  player = start_in(house_number(2))
   player.tap(4, 3)
   player.point(7, 3)
   expect player.prompt() == "STAR will make the Parlor fall to the right."
@@ -90,7 +88,7 @@ test "a drag goes on following the mouse after a stray key" {
 
 test "however the mouse and the keys are mixed, Space reads a word just when the page promises it" {
   set_time_limit(5m)
-  player = start_at(1)
+  player = start_in(house_number(2))
   var rng = random.new(1), kept_promises = 0
   for _word in 0..16 {
     // One end of STAR is marked, and then the mouse and the cursor each go somewhere along it.
@@ -117,13 +115,10 @@ test "however the mouse and the keys are mixed, Space reads a word just when the
 
 // Plays the largest house in a window of this size, up to its last word.
 fn nearly_out(width: Int, height: Int) -> Player {
-  tab = start_at(13).tab
+  tab = start_in(house_number(14)).tab
   tab.resize(width, height)
-  player = looking_at(tab, 13)
-  for line in (solve(levels.all[13].house()) else [])[..5] {
-    player.hold((line.start.x, line.start.y), (line.end().x, line.end().y))
-    tab.pointer_up()
-  }
+  player = looking_into(tab, house_number(14))
+  for line in player.way_out()[..5] { player.read(line) }
 
   player
 }
@@ -179,12 +174,9 @@ test "after a win, Enter still goes on when an arrow has been pressed" {
 
 test "while the cat is out, no shortcut that leaves it out moves the focus, and Enter goes on" {
   set_time_limit(5m)
-  (level, onward) = each((0, "Either Way"), (levels.all.size - 1, "Houses"))
-  player = start_at(level)
-  for line in solve(levels.all[level].house()) else [] {
-    player.hold((line.start.x, line.start.y), (line.end().x, line.end().y))
-    player.tab.pointer_up()
-  }
+  (number, onward) = each((1, "Either Way"), (14, "Houses"))
+  player = start_in(house_number(number))
+  for line in player.way_out() { player.read(line) }
 
   wait(6s)
   for target in ["Rules", css(".onward")] {
@@ -302,7 +294,7 @@ test "a win by touch takes the focus from the last button, so that Enter goes on
 }
 
 test "a screen reader is told what's under the cursor, and whether it's by the front door" {
-  player = looking_at(open_tab("/?house=3"), 2)
+  player = looking_into(open_tab("/?house=3"), house_number(3))
   for (pressed, told) in [
     ("space", "The cat, in the Parlor, column 1, row 2"),
     ("right right right up", "A stair, column 4, row 1"),
@@ -315,7 +307,7 @@ test "a screen reader is told what's under the cursor, and whether it's by the f
 }
 
 test "Enter goes on from a win that was sent, which earns nothing" {
-  player = looking_at(open_tab("/?house=1&words=cat-2-7-right"), 0)
+  player = looking_into(open_tab("/?house=1&words=cat-2-7-right"), house_number(1))
   player.press("enter")
   expect player.title() == "Either Way" and player.tab.address() == "/?house=2"
   player.tab.click("Houses")

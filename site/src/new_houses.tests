@@ -1,6 +1,6 @@
 import json
 import test_tabs { css, open_blank_tab, open_tab }
-import ./helpers { Player, looking_at, looking_into, start, start_in }
+import ./helpers { Player, house_number, looking_into, start, start_in }
 import ./rules/resuming { words_of }
 import ./rules/turn { play, readable_lines }
 
@@ -40,7 +40,7 @@ test "the Cottage button opens Cottage 1, and solving it counts apart from the f
 
 test "a size's button opens its lowest number that's unsolved" {
   set_time_limit(120s)
-  player = start().open_number(:cottage, 2)
+  player = start().open(:new(:cottage, 2))
   player.follow_hints()
   press_size(player, :new(:cottage, 1)).follow_hints()
   _ = press_size(player, :new(:cottage, 3))
@@ -89,7 +89,7 @@ test "what the old page saved opens, and outlasts a new house's win and its dama
     `{"title":"Back Stairs","words":[{"word":"TAP","column":6,"row":4,"direction":"down"}]}`,
   )
   tab.visit("/")
-  player = looking_at(tab, 5)
+  player = looking_into(tab, house_number(6))
   expect player.title() == "Back Stairs" and player.words_read() == ["TAP ↓"]
   press_size(player, :new(:cottage, 1)).follow_hints()
   expect tallies(player)[0] == "1 solved, 1 with a star."
@@ -97,7 +97,7 @@ test "what the old page saved opens, and outlasts a new house's win and its dama
   tab.store(:local, "progress", saved.replace(`"Cottage 1":3`, `"Cottage 1":2`))
   tab.reload()
   expect tallies(player)[0] == none_solved
-  expect player.open_house(5).words_read() == ["TAP ↓"]
+  expect player.open(house_number(6)).words_read() == ["TAP ↓"]
   tab.click("Houses")
   expect tab.texts(css(".street small"))[2] == "★ Out in 2"
 }
@@ -116,9 +116,9 @@ test "Houses lists the half-played houses, and each keeps its own words" {
   expect half_played(player).is_empty()
   player.read(player.way_out()[0])
   listed = player.words_read()
-  player = player.open_number(:mansion, 12)
+  player = player.open(:new(:mansion, 12))
   expect listed.size == 1 and player.words_read().is_empty()
-  player = player.open_house(2)
+  player = player.open(house_number(3))
   player.drag((3, 2), (7, 2))
   expect half_played(player) == ["Villa 12", "3. The Door in the Ceiling"]
   player.tab.click("Houses")
@@ -127,7 +127,7 @@ test "Houses lists the half-played houses, and each keeps its own words" {
   expect player.title() == "Villa 12" and player.words_read() == listed
   player.tab.click("Undo")
   expect player.words_read().is_empty() and half_played(player) == ["3. The Door in the Ceiling"]
-  expect player.open_house(2).words_read() == ["LEMON →"]
+  expect player.open(house_number(3)).words_read() == ["LEMON →"]
 }
 
 // What's saved for a house in which a first word has been read.
@@ -149,7 +149,7 @@ test "a house whose words are damaged, or another house's, isn't half played, an
     line_for(:new(:cottage, 9)),
   ]
 
-  stale = line_for(:original(2)).replace("The Door in the Ceiling", "Catnap")
+  stale = line_for(house_number(3)).replace("The Door in the Ceiling", "Catnap")
   player.tab.store(:local, "new-words", lines.join("\n"), is_heard: false)
   player.tab.store(:local, "words", stale, is_heard: false)
   expect half_played(player) == ["Cottage 9", "Cottage 10", "Mansion 3"]
@@ -161,7 +161,7 @@ test "with every new house half played, all are listed, and winning one changes 
   var player = start()
   player.tab.store(:local, "new-words", lines.join("\n"))
   expect half_played(player).size == 3 * 365
-  player = player.open_number(:cottage, 1)
+  player = player.open(:new(:cottage, 1))
   player.tab.click("Undo")
   player.follow_hints()
   expect player.tab.stored(:local, "new-words") == lines[1..].join("\n")
@@ -170,15 +170,15 @@ test "with every new house half played, all are listed, and winning one changes 
 test "two tabs in different new houses keep each other's words and scores" {
   set_time_limit(5m)
   first = start_in(:new(:villa, 1))
-  second = looking_at(open_tab("/"), 0).open_number(:cottage, 1)
+  second = looking_into(open_tab("/"), house_number(1)).open(:new(:cottage, 1))
   first.read(first.way_out()[0])
   second.follow_hints()
-  mansion = second.open_number(:mansion, 1)
+  mansion = second.open(:new(:mansion, 1))
   mansion.read(mansion.way_out()[0])
   first.read(first.way_out()[1])
   expect half_played(first) == ["Villa 1", "Mansion 1"]
   expect tallies(first)[0] == "1 solved, 1 with a star."
-  expect mansion.open_number(:villa, 1).words_read().size == 2
+  expect mansion.open(:new(:villa, 1)).words_read().size == 2
 }
 
 test "if the device is full, the page says so, and keeps a new house's words until it's closed" {
@@ -188,6 +188,6 @@ test "if the device is full, the page says so, and keeps a new house's words unt
   player.read(player.way_out()[0])
   expect player.tab.is_visible("Your changes couldn't be saved on this device.")
   player.tab.click("Dismiss")
-  expect half_played(player.open_house(2)) == ["Villa 12"]
-  expect player.open_number(:villa, 12).words_read().size == 1
+  expect half_played(player.open(house_number(3))) == ["Villa 12"]
+  expect player.open(:new(:villa, 12)).words_read().size == 1
 }

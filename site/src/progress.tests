@@ -1,7 +1,7 @@
 import json
 import random { Rng }
 import test_tabs { becomes_true, css, open_blank_tab, open_tab, wait }
-import ./helpers { Player, looking_at, start, start_at, start_in }
+import ./helpers { Player, house_number, looking_into, start, start_in }
 import ./levels
 import ./rules/agreement { Twins, reading_of }
 import ./rules/grid { Line }
@@ -26,7 +26,7 @@ fn standings(player: Player) -> List<Text> {
 
 test "a word that's still falling is kept through a reload, and counts toward the score" {
   set_time_limit(120s)
-  player = start_at(2)
+  player = start_in(house_number(3))
   player.hold((3, 2), (7, 2))
   player.tab.pointer_up()
   expect player.prompt() == "LEMON →"
@@ -46,12 +46,12 @@ test "a word that's still falling is kept through a reload, and counts toward th
 
 test "each house keeps its own words, and Undo takes them back one at a time" {
   set_time_limit(120s)
-  var player = start_at(5)
+  var player = start_in(house_number(6))
   read_tap(player)
   read_loops(player)
-  player = player.open_house(2)
+  player = player.open(house_number(3))
   read_lemon(player)
-  player = player.open_house(5)
+  player = player.open(house_number(6))
   expect player.words_read() == ["TAP ↓", "LOOPS ←"] and player.compass().contains("← Library")
   player.tab.click("Undo")
   player.reload()
@@ -59,12 +59,12 @@ test "each house keeps its own words, and Undo takes them back one at a time" {
   player.tab.click("Undo")
   expect player.words_read().is_empty() and player.compass().contains("↑ Library")
   expect player.tab.is_disabled("Undo")
-  expect player.open_house(2).words_read() == ["LEMON →"]
+  expect player.open(house_number(3)).words_read() == ["LEMON →"]
 }
 
 test "what Restart leaves is kept, and so is what undoing it brings back" {
   set_time_limit(120s)
-  player = start_at(5)
+  player = start_in(house_number(6))
   read_tap(player)
   player.tab.click("Restart")
   player.reload()
@@ -78,14 +78,14 @@ test "what Restart leaves is kept, and so is what undoing it brings back" {
 
 test "a house that's left with the cat out opens at its start, unless the win was undone" {
   set_time_limit(120s)
-  var player = start_at(2)
+  var player = start_in(house_number(3))
   read_lemon(player)
   player.drag((7, 4), (7, 1))
   player.tab.click("Undo")
   player.reload()
   expect player.words_read() == ["LEMON →"]
   player.drag((7, 4), (7, 1))
-  player = player.open_house(each(2, 3)).open_house(2)
+  player = player.open(house_number(each(3, 4))).open(house_number(3))
   expect player.words_read().is_empty() and player.tab.is_disabled("Undo")
 }
 
@@ -108,7 +108,7 @@ fn start_with(line: Str) -> Player {
   )
   tab.store(:local, "words", "{line}\n{lemon_kept}")
   tab.visit("/")
-  looking_at(tab, 5)
+  looking_into(tab, house_number(6))
 }
 
 test "words that were saved open, and TOO is the way out from them" {
@@ -140,7 +140,7 @@ test "a house whose words are stale, damaged or a way out opens at its start, an
   read_tap(player)
   player.reload()
   expect player.words_read() == ["TAP ↓"]
-  expect player.open_house(2).words_read() == ["LEMON →"]
+  expect player.open(house_number(3)).words_read() == ["LEMON →"]
 }
 
 test "what was saved before words were kept still opens" {
@@ -148,7 +148,7 @@ test "what was saved before words were kept still opens" {
   tab.store(:local, "progress", `{"fewest_words":{"Catnap":1},"last_opened":"Back Stairs"}`)
   tab.store(:local, "sound", "false")
   tab.visit("/")
-  player = looking_at(tab, 5)
+  player = looking_into(tab, house_number(6))
   read_tap(player)
   player.reload()
   expect player.words_read() == ["TAP ↓"] and standings(player)[0] == "★ Out in 1"
@@ -157,33 +157,33 @@ test "what was saved before words were kept still opens" {
 
 test "two tabs keep each other's words, and a key that does nothing erases none" {
   set_time_limit(120s)
-  first = start_at(5)
-  second = looking_at(open_tab("/"), 5)
+  first = start_in(house_number(6))
+  second = looking_into(open_tab("/"), house_number(6))
   read_tap(second)
   first.press("z r")
-  ceiling = first.open_house(2)
+  ceiling = first.open(house_number(3))
   read_lemon(ceiling)
   read_loops(second)
-  expect ceiling.open_house(5).words_read() == ["TAP ↓", "LOOPS ←"]
-  expect second.open_house(2).words_read() == ["LEMON →"]
+  expect ceiling.open(house_number(6)).words_read() == ["TAP ↓", "LOOPS ←"]
+  expect second.open(house_number(3)).words_read() == ["LEMON →"]
 }
 
 test "a house opens with words that another tab saved while this one was asleep" {
-  player = start_at(5)
+  player = start_in(house_number(6))
   player.tab.store(:local, "words", lemon_kept, is_heard: false)
-  expect player.open_house(2).words_read() == ["LEMON →"]
+  expect player.open(house_number(3)).words_read() == ["LEMON →"]
 }
 
 test "if the device is full, the page says so, and keeps the words until it's closed" {
   set_time_limit(120s)
-  var player = start_at(5)
+  var player = start_in(house_number(6))
   player.tab.set_storage_full(true)
   read_tap(player)
   expect player.tab.is_visible("Your changes couldn't be saved on this device.")
   player.tab.click("Dismiss")
-  player = player.open_house(2)
+  player = player.open(house_number(3))
   read_lemon(player)
-  expect player.open_house(5).words_read() == ["TAP ↓"]
+  expect player.open(house_number(6)).words_read() == ["TAP ↓"]
 }
 
 test "a new house's words come back after a reload, whatever an older tab does to the fourteen's" {
@@ -196,17 +196,12 @@ test "a new house's words come back after a reload, whatever an older tab does t
   expect listed.size == 1 and player.words_read() == listed
   player.tab.click("Undo")
   player.reload()
-  expect player.words_read().is_empty() and player.open_house(2).words_read() == ["LEMON →"]
-}
-
-fn index_of(player: Player) -> Int {
-  :original(index) = player.id else panic("it's in one of the fourteen")
-  index
+  expect player.words_read().is_empty() and player.open(house_number(3)).words_read() == ["LEMON →"]
 }
 
 // The model's house after these lines, and the words as the page should list them.
-fn after_reading(level: Int, lines: [Line]) -> (Twins, List<Text>) {
-  var now = Twins(levels.all[level].sketch, levels.all[level].gravity), listed = List<Text>()
+fn after_reading(id: HouseId, lines: [Line]) -> (Twins, List<Text>) {
+  var now = Twins(id.level().sketch, id.level().gravity), listed = List<Text>()
   for line in lines {
     listed.push("{now.model.letters(reading_of(line)) else "?"} {line.direction.arrow}")
     now = now.after(line)
@@ -217,36 +212,37 @@ fn after_reading(level: Int, lines: [Line]) -> (Twins, List<Text>) {
 
 test "through any mix of words, Undo, Restart, reloads and visits, a house is as it was left" {
   set_time_limit(5m)
-  var rng = random.new(each(1, 2)), player = start_at(5), comebacks = 0
-  var games = List.filled(levels.all.size, List<Line>()), undoable = List<List<Line>>()
+  (first, second) = (house_number(6), house_number(7))
+  var rng = random.new(each(1, 2)), player = start_in(first), comebacks = 0
+  var games = Map.of([first, second], id => (id, List<Line>())), undoable = List<List<Line>>()
   for _step in 0..30 {
-    level = index_of(player)
-    now = after_reading(level, games[level]).0
+    id = player.id
+    now = after_reading(id, games[id]).0
     match rng.below(8) {
       0 => {
         player.press("z")
-        if undoable.pop() is some(earlier) { games[level] = earlier }
+        if undoable.pop() is some(earlier) { games[id] = earlier }
       }
       1 => {
         player.press("r")
-        if not games[level].is_empty() { undoable.push(replace(edit games[level], [])) }
+        if not games[id].is_empty() { undoable.push(replace(edit games[id], [])) }
       }
       2 | 3 => {
-        if now.model.is_won() { games[level] = [] }
-        if rng.chance(0.5) { player.reload() } else { player = player.open_house(11 - level) }
-        kept = games[index_of(player)]
+        if now.model.is_won() { games[id] = [] }
+        other = if id == first { second } else { first }
+        if rng.chance(0.5) { player.reload() } else { player = player.open(other) }
+        kept = games[player.id]
         undoable = List.filled_by(kept.size, count => kept[..count])
         if not kept.is_empty() { comebacks += 1 }
       }
       else => if not now.model.is_won() and rng.choice(now.words()) is some(line) {
-        player.hold((line.start.x, line.start.y), (line.end().x, line.end().y))
-        player.tab.pointer_up()
-        undoable.push(games[level])
-        games[level].push(line)
+        player.read(line)
+        undoable.push(games[id])
+        games[id].push(line)
       }
     }
 
-    (expected, listed) = after_reading(index_of(player), games[index_of(player)])
+    (expected, listed) = after_reading(player.id, games[player.id])
     rooms = expected.house.plan.rooms()
     expect player.words_read() == listed and player.tab.is_disabled("Undo") == undoable.is_empty()
     expect player.compass()
@@ -271,8 +267,8 @@ test "a win is kept once there's room, though a save failed and another tab has 
   set_time_limit(120s)
   var player = start()
   while_full(player, () => player.drag((2, 7), (4, 7)))
-  looking_at(open_tab("/?house=6"), 5).tab.close()
-  player = player.open_house(2)
+  looking_into(open_tab("/?house=6"), house_number(6)).tab.close()
+  player = player.open(house_number(3))
   read_lemon(player)
   player.drag((7, 4), (7, 1))
   player.reload()
@@ -281,36 +277,37 @@ test "a win is kept once there's room, though a save failed and another tab has 
 
 test "a word is kept once there's room, and so are the words that another tab has saved since" {
   set_time_limit(120s)
-  player = start_at(5)
+  player = start_in(house_number(6))
   while_full(player, () => read_tap(player))
-  read_lemon(looking_at(open_tab("/?house=3"), 2))
+  read_lemon(looking_into(open_tab("/?house=3"), house_number(3)))
   read_loops(player)
   player.reload()
   expect player.words_read() == ["TAP ↓", "LOOPS ←"]
-  expect player.open_house(2).words_read() == ["LEMON →"]
+  expect player.open(house_number(3)).words_read() == ["LEMON →"]
 }
 
 test "if there's still no room after the notice is dismissed, the next word brings it back" {
   set_time_limit(120s)
-  player = start_at(5)
+  player = start_in(house_number(6))
   while_full(player, () => read_tap(player))
   while_full(player, () => read_loops(player))
 }
 
 test "words that weren't saved go with the next save, unless another tab has changed that house" {
   set_time_limit(120s)
-  (player, other) = (start_at(5), looking_at(open_tab("/?house=6"), 5))
+  (player, other) =
+    (start_in(house_number(6)), looking_into(open_tab("/?house=6"), house_number(6)))
   while_full(player, () => {
     read_tap(player)
-    read_lemon(player.open_house(2))
+    read_lemon(player.open(house_number(3)))
   })
 
   // This leaves house 6 as it was before TAP, but it's the later change.
   other.drag((2, 6), (4, 6))
   other.press("z")
-  player.open_house(0).reload()
-  expect player.open_house(2).words_read() == ["LEMON →"]
-  expect player.open_house(5).words_read().is_empty()
+  player.open(house_number(1)).reload()
+  expect player.open(house_number(3)).words_read() == ["LEMON →"]
+  expect player.open(house_number(6)).words_read().is_empty()
 }
 
 test "a win that wasn't saved counts in its tab, and the notice goes once it's saved" {
@@ -363,9 +360,12 @@ fn Stored.has(self, change: Stored) -> Bool {
 
 test "as two tabs play and the device fills and empties, a change is kept or the page says so" {
   set_time_limit(10m)
-  houses: List<HouseId> = [:original(2), :original(3), :new(:cottage, 1)]
+  houses: List<HouseId> = [house_number(3), house_number(4), :new(:cottage, 1)]
   var rng = random.new(each(1, 2, 3)), is_full = false, recoveries = 0
-  var players: List<Player> = [start_at(2), looking_at(open_tab("/?house=4"), 3)]
+  var players: List<Player> = [
+    start_in(house_number(3)),
+    looking_into(open_tab("/?house=4"), house_number(4)),
+  ]
 
   // Each tab's last words for a house, if they weren't kept and nobody has saved that house since.
   var refused = Map<(Int, HouseId), List<Text>>()
@@ -380,11 +380,7 @@ test "as two tabs play and the device fills and empties, a change is kept or the
     next = houses[rng.below(houses.size)]
     var change: Stored? = none
     if next != players[who].id and rng.chance(0.3) {
-      players[who] = match next {
-        :original(index) => players[who].open_house(index)
-        :new(size, number) => players[who].open_number(size, number)
-      }
-
+      players[who] = players[who].open(next)
       expect players[who].words_read()
         == (refused.get((who, next)) else stored_for(players[who], next).words)
     } else {
@@ -504,8 +500,8 @@ test "scores, the fourteen's words and the new houses' words are saved as just t
   set_time_limit(120s)
   player = start()
   player.drag((2, 7), (4, 7))
-  read_tap(player.open_house(5))
-  player.open_number(:villa, 12).drag((1, 5), (4, 5))
+  read_tap(player.open(house_number(6)))
+  player.open(:new(:villa, 12)).drag((1, 5), (4, 5))
   expect player.tab.stored_keys(:local).sorted() == ["new-words", "progress", "words"]
   expect player.tab.stored(:local, "progress")
     == `{"fewest_words":{"Catnap":1},"last_opened":"Villa 12"}`
@@ -517,22 +513,22 @@ test "scores, the fourteen's words and the new houses' words are saved as just t
 
 test "a word brings back a notice that was dismissed, a visit doesn't, and both words are saved" {
   set_time_limit(120s)
-  var player = start_at(5)
+  var player = start_in(house_number(6))
   player.tab.set_storage_full(true)
   read_tap(player)
   player.tab.click("Dismiss")
-  player = player.open_house(2)
+  player = player.open(house_number(3))
   expect not player.tab.is_visible(not_saved)
   while_full(player, () => read_lemon(player))
-  player.open_house(0).reload()
-  expect player.open_house(5).words_read() == ["TAP ↓"]
-  expect player.open_house(2).words_read() == ["LEMON →"]
+  player.open(house_number(1)).reload()
+  expect player.open(house_number(6)).words_read() == ["TAP ↓"]
+  expect player.open(house_number(3)).words_read() == ["LEMON →"]
 }
 
 test "a visit that can't be saved brings the notice only if nothing else is waiting" {
   set_time_limit(120s)
   player = start()
-  while_full(player, () => _ = player.open_house(5))
+  while_full(player, () => _ = player.open(house_number(6)))
   player.tab.set_storage_full(true)
-  expect not player.open_house(2).tab.is_visible(not_saved)
+  expect not player.open(house_number(3)).tab.is_visible(not_saved)
 }

@@ -1,6 +1,6 @@
 import test_tabs { css, open_tab, wait }
 import ./catalog { HouseId }
-import ./helpers { Player, looking_at, looking_into, start_at, start_in }
+import ./helpers { Player, house_number, looking_into, start_in }
 
 test "a shared link opens the house at its start for a friend, and then follows them"
     with test_tabs {
@@ -14,9 +14,9 @@ test "a shared link opens the house at its start for a friend, and then follows 
   expect site.starts_with("http") and site.count("/") == 3 and query == "house=villa-12"
   friend = looking_into(open_tab("/?{query else ""}", browser: "friend"), :new(:villa, 12))
   expect friend.title() == "Villa 12" and friend.words_read().is_empty()
-  friend.open_house(5).reload()
+  friend.open(house_number(6)).reload()
   expect friend.title() == "Back Stairs" and friend.tab.address() == "/?house=6"
-  player.open_house(5).tab.click("Share")
+  player.open(house_number(6)).tab.click("Share")
   expect player.tab.copied() == "{site}?house=6"
 }
 
@@ -61,7 +61,7 @@ fn copied_by(player: Player, button: Str) -> Text {
 test "listed words can be sent, and a friend sees the house at rest as the sender has it"
     with test_tabs {
   set_time_limit(5m)
-  player = start_at(5)
+  player = start_in(house_number(6))
   expect not player.tab.is_visible(send)
   at_start = player.shown_rows()
   player.drag((6, 4), (6, 6))
@@ -75,7 +75,7 @@ test "listed words can be sent, and a friend sees the house at rest as the sende
   expect not player.tab.is_visible(send) and rows != at_start
 
   // The first look comes before a replayed fall could have ended.
-  friend = looking_at(open_tab(link, browser: "friend"), 5)
+  friend = looking_into(open_tab(link, browser: "friend"), house_number(6))
   expect friend.shown_rows() == rows and friend.compass() == compass
   wait(2s)
   expect friend.shown_rows() == rows and friend.prompt() == "These words were sent to you."
@@ -96,7 +96,7 @@ test "a friend can play on, and send on during a fall" with test_tabs {
 
 test "a win can be sent, and the keys still play after the button is pressed" with test_tabs {
   set_time_limit(120s)
-  player = start_at(0)
+  player = start_in(house_number(1))
   player.drag((2, 7), (4, 7))
   expect copied_by(player, send) == "/?house=1&words=cat-2-7-right"
   player.press("z right right space right right space")
@@ -118,7 +118,7 @@ test "on the smallest phone, words are sent by a link that's shown if it can't b
 
 test "in any window, the button is in view, and neither covers nor moves anything" with test_tabs {
   set_time_limit(5m)
-  id = each(HouseId.new(:mansion, 365), :original(2))
+  id = each(HouseId.new(:mansion, 365), house_number(3))
   tab = start_in(id).tab
   for (width, height) in [(320, 568), (568, 320), (700, 600), (768, 1024), (1280, 800)] {
     tab.resize(width, height)

@@ -1,6 +1,6 @@
 import json
 import test_tabs { css, open_blank_tab, open_tab }
-import ./helpers { looking_at, start, start_at }
+import ./helpers { house_number, looking_into, start, start_in }
 import ./levels
 
 with test_tabs
@@ -8,9 +8,7 @@ with test_tabs
 test "a win and the house that's open are remembered after a reload" {
   player = start()
   player.drag((2, 7), (4, 7))
-  player.tab.click("Houses")
-  player.tab.click(css(".street button", showing: "7. Round and Round"))
-  player.tab.reload()
+  player.open(house_number(7)).tab.reload()
   expect player.tab.texts(css(".story h2")) == ["Round and Round"]
   expect player.tab.count(css(".words-read .blank")) == 3
   player.tab.click("Houses")
@@ -27,7 +25,7 @@ test "a win in one tab keeps what another tab has saved, and a better score repl
 }
 
 test "a win in more words doesn't replace a better score" {
-  player = start_at(4)
+  player = start_in(house_number(5))
   player.tab.store(
     :local,
     "progress",
@@ -49,11 +47,9 @@ test "progress that makes no sense is ignored" {
 }
 
 test "picking the house that's half played keeps its words" {
-  player = start_at(2)
+  player = start_in(house_number(3))
   player.drag((3, 2), (7, 2))
-  player.tab.click("Houses")
-  player.tab.click(css(".street button", showing: "The Door in the Ceiling"))
-  expect player.words_read() == ["LEMON →"]
+  expect player.open(player.id).words_read() == ["LEMON →"]
 }
 
 test "a score that's been damaged to nothing doesn't mark a house as solved" {
@@ -87,7 +83,7 @@ test "one damaged score costs no other house its best, even after the next save"
   scores = `{"fewest_words":{"Catnap":1,"Back Stairs":?,"Villa 12":4},"last_opened":"Catnap"}`
   tab.store(:local, "progress", scores.replace("?", each(`"x"`, "null", "2.5", "[]")))
   tab.visit("/?house=3")
-  player = looking_at(tab, 2)
+  player = looking_into(tab, house_number(3))
   for solved in [1, 2] {
     tab.click("Houses")
     expect tab.has_text(css("dialog"), "You've solved {solved} of 14.")
