@@ -212,15 +212,12 @@ test "a win that was sent shows the cat out and earns nothing, but one that's fi
   player.tab.reload()
   expect player.words_read() == ["TAP ↓", "LOOPS ←", "TOO ↓"] and player.prompt() == were_sent
   expect player.tab.is_visible("Next house") and player.tab.is_disabled("Hint")
-  player.tab.click("Houses")
-  expect player.tab.texts(css(".street small"))[5] == "3 words"
-  player.tab.click(css(".street button", showing: "6. Back Stairs"))
-  expect player.words_read().is_empty() and player.tab.address() == "/?house=6"
+  expect player.listing().standing(6) == "3 words"
+  expect player.open(player.id).words_read().is_empty() and player.tab.address() == "/?house=6"
   player.tab.visit(two_words)
   looking_into(player.tab, house_number(6)).drag((1, 4), (1, 6))
   expect player.prompt() == "Out in 3 words, and still asleep."
-  player.tab.click("Houses")
-  expect player.tab.texts(css(".street small"))[5] == "★ Out in 3"
+  expect player.listing().standing(6) == "★ Out in 3"
 }
 
 test "choosing the open house in Houses leaves its sent words, and coming back gives one's own" {

@@ -17,9 +17,19 @@ pub fn start() -> Player { looking_into(open_tab("/"), house_number(1)) }
 
 pub fn start_in(id: HouseId) -> Player {
   tab = open_blank_tab()
-  tab.store(:local, "progress", "\{\"last_opened\":\"{id.title()}\"}")
+  store_progress(tab, [], last_opened: id.title())
   tab.visit("/")
   looking_into(tab, id)
+}
+
+// Saves these scores by title, as another tab would, and leaves out a field that's empty. The text
+// is written by hand, so that it doesn't follow a change in how the page writes it.
+pub fn store_progress(tab: BrowserTab, scores: [(Text, Int)], last_opened: Str = "") {
+  entries = scores.map(((title, words)) => "\"{title}\":{words}")
+  var fields = List<Text>()
+  if not entries.is_empty() { fields.push("\"fewest_words\":\{{entries.join(",")}}") }
+  if not last_opened.is_empty() { fields.push("\"last_opened\":\"{last_opened}\"") }
+  tab.store(:local, "progress", "\{{fields.join(",")}}")
 }
 
 // Takes up a tab that's already showing this house, at the size that it is now.
@@ -42,6 +52,34 @@ pub fn Player.open(self, id: HouseId) -> Player {
   }
 
   looking_into(@tab, id)
+}
+
+// What Houses says.
+pub data Listing {
+  // Such as "You've solved 1 of 14."
+  summary: Text,
+  // What's under each of the fourteen, such as "★ Out in 1" or "3 words".
+  standings: List<Text>,
+  // The cottages', the villas' and the mansions', such as "3 rooms. 1 solved, 1 with a star."
+  tallies: List<Text>,
+  // The new houses that are listed as half played, and then those of the fourteen that are marked.
+  half_played: List<Text>,
+}
+
+pub fn Listing.standing(self, number: Int) -> Text { @standings[number - 1] }
+
+// Opens Houses, reads it and closes it.
+pub fn Player.listing(self) -> Listing {
+  @tab.click("Houses")
+  listing = Listing {
+    summary: @tab.texts(css("dialog p", showing: "You've solved"))[0].cut_text(" A star").0,
+    standings: @tab.texts(css(".street small")),
+    tallies: @tab.texts(css(".size .tally")),
+    half_played: @tab.texts(css(".half-played button, .street button:has(.mark) strong")),
+  }
+
+  @tab.click("Close")
+  listing
 }
 
 pub fn Player.reload(self) {

@@ -310,8 +310,7 @@ test "Enter goes on from a win that was sent, which earns nothing" {
   player = looking_into(open_tab("/?house=1&words=cat-2-7-right"), house_number(1))
   player.press("enter")
   expect player.title() == "Either Way" and player.tab.address() == "/?house=2"
-  player.tab.click("Houses")
-  expect player.tab.has_text(css("dialog"), "You've solved 0 of 14.")
+  expect player.listing().summary == "You've solved 0 of 14."
 }
 
 test "Space is left to a story that Tab has stopped at, and Enter isn't" {

@@ -1,6 +1,6 @@
 import json
 import test_tabs { css, open_blank_tab, open_tab }
-import ./helpers { Player, house_number, looking_into, start, start_in }
+import ./helpers { Player, house_number, looking_into, start, start_in, store_progress }
 import ./rules/resuming { words_of }
 import ./rules/turn { play, readable_lines }
 
@@ -14,16 +14,6 @@ fn press_size(player: Player, id: HouseId) -> Player {
   looking_into(player.tab, id)
 }
 
-// What the list of houses says of the cottages, the villas and the mansions.
-fn tallies(player: Player) -> List<Text> {
-  player.tab.click("Houses")
-  shown = player.tab.texts(css(".size .tally")).map(text => "{text.cut_text(". ").1 else ""}")
-  player.tab.click("Close")
-  shown
-}
-
-const none_solved = "0 solved, 0 with a star."
-
 test "the Cottage button opens Cottage 1, and solving it counts apart from the fourteen" {
   set_time_limit(120s)
   player = press_size(start(), :new(:cottage, 1))
@@ -33,9 +23,13 @@ test "the Cottage button opens Cottage 1, and solving it counts apart from the f
   expect player.prompt() == "Out in 3 words, and still asleep."
   player.tab.click("Next house")
   expect player.title() == "Cottage 2"
-  expect tallies(player) == ["1 solved, 1 with a star.", none_solved, none_solved]
-  player.tab.click("Houses")
-  expect player.tab.has_text(css("dialog"), "You've solved 0 of 14.")
+  listing = player.listing()
+  expect listing.summary == "You've solved 0 of 14."
+  expect listing.tallies == [
+    "3 rooms. 1 solved, 1 with a star.",
+    "4 rooms. 0 solved, 0 with a star.",
+    "5 rooms. 0 solved, 0 with a star.",
+  ]
 }
 
 test "a size's button opens its lowest number that's unsolved" {
@@ -49,11 +43,15 @@ test "a size's button opens its lowest number that's unsolved" {
 test "a win over the par has no star, and a size that's all solved has only its field" {
   set_time_limit(120s)
   player = start()
-  var scores = Map.of(HouseSize.villa.houses(), id => (id.title(), 5))
-  scores["Villa 9"] = 4
-  scores["Mansion 1"] = 6
-  player.tab.store(:local, "progress", "\{\"fewest_words\":{json.encode(scores)}}")
-  expect tallies(player) == [none_solved, "365 solved, 1 with a star.", "1 solved, 0 with a star."]
+  villas =
+    HouseSize.villa.houses().map(id => (id.title(), if id == :new(:villa, 9) { 4 } else { 5 }))
+  store_progress(player.tab, villas + [("Mansion 1", 6)])
+  expect player.listing().tallies == [
+    "3 rooms. 0 solved, 0 with a star.",
+    "4 rooms. 365 solved, 1 with a star.",
+    "5 rooms. 1 solved, 0 with a star.",
+  ]
+
   _ = press_size(player, :new(:mansion, 2))
   player.tab.click("Houses")
   expect player.tab.is_disabled("Villa")
@@ -78,11 +76,7 @@ test "anything but a number from 1 to 365 is refused, and the open house stays" 
 test "what the old page saved opens, and outlasts a new house's win and its damaged score" {
   set_time_limit(120s)
   tab = open_blank_tab()
-  tab.store(
-    :local,
-    "progress",
-    `{"fewest_words":{"The Door in the Ceiling":2},"last_opened":"Back Stairs"}`,
-  )
+  store_progress(tab, [("The Door in the Ceiling", 2)], last_opened: "Back Stairs")
   tab.store(
     :local,
     "words",
@@ -92,41 +86,33 @@ test "what the old page saved opens, and outlasts a new house's win and its dama
   player = looking_into(tab, house_number(6))
   expect player.title() == "Back Stairs" and player.words_read() == ["TAP ↓"]
   press_size(player, :new(:cottage, 1)).follow_hints()
-  expect tallies(player)[0] == "1 solved, 1 with a star."
+  expect player.listing().tallies[0] == "3 rooms. 1 solved, 1 with a star."
   saved = tab.stored(:local, "progress") else panic("the win was saved")
   tab.store(:local, "progress", saved.replace(`"Cottage 1":3`, `"Cottage 1":2`))
   tab.reload()
-  expect tallies(player)[0] == none_solved
+  expect player.listing().tallies[0] == "3 rooms. 0 solved, 0 with a star."
   expect player.open(house_number(6)).words_read() == ["TAP ↓"]
-  tab.click("Houses")
-  expect tab.texts(css(".street small"))[2] == "★ Out in 2"
-}
-
-// The new houses that Houses lists as half played, and then those of the fourteen that it marks.
-fn half_played(player: Player) -> List<Text> {
-  player.tab.click("Houses")
-  shown = player.tab.texts(css(".half-played button, .street button:has(.mark) strong"))
-  player.tab.click("Close")
-  shown
+  expect player.listing().standing(3) == "★ Out in 2"
 }
 
 test "Houses lists the half-played houses, and each keeps its own words" {
   set_time_limit(120s)
   var player = start_in(:new(:villa, 12))
-  expect half_played(player).is_empty()
+  expect player.listing().half_played.is_empty()
   player.read(player.way_out()[0])
   listed = player.words_read()
   player = player.open(:new(:mansion, 12))
   expect listed.size == 1 and player.words_read().is_empty()
   player = player.open(house_number(3))
   player.drag((3, 2), (7, 2))
-  expect half_played(player) == ["Villa 12", "3. The Door in the Ceiling"]
+  expect player.listing().half_played == ["Villa 12", "3. The Door in the Ceiling"]
   player.tab.click("Houses")
   player.tab.click("Villa 12")
   player.tab.reload()
   expect player.title() == "Villa 12" and player.words_read() == listed
   player.tab.click("Undo")
-  expect player.words_read().is_empty() and half_played(player) == ["3. The Door in the Ceiling"]
+  expect player.words_read().is_empty()
+    and player.listing().half_played == ["3. The Door in the Ceiling"]
   expect player.open(house_number(3)).words_read() == ["LEMON →"]
 }
 
@@ -152,7 +138,7 @@ test "a house whose words are damaged, or another house's, isn't half played, an
   stale = line_for(house_number(3)).replace("The Door in the Ceiling", "Catnap")
   player.tab.store(:local, "new-words", lines.join("\n"), is_heard: false)
   player.tab.store(:local, "words", stale, is_heard: false)
-  expect half_played(player) == ["Cottage 9", "Cottage 10", "Mansion 3"]
+  expect player.listing().half_played == ["Cottage 9", "Cottage 10", "Mansion 3"]
 }
 
 test "with every new house half played, all are listed, and winning one changes no other" {
@@ -160,7 +146,7 @@ test "with every new house half played, all are listed, and winning one changes 
   lines = HouseSize.all.flat_map(size => size.houses()).map(id => line_for(id))
   var player = start()
   player.tab.store(:local, "new-words", lines.join("\n"))
-  expect half_played(player).size == 3 * 365
+  expect player.listing().half_played.size == 3 * 365
   player = player.open(:new(:cottage, 1))
   player.tab.click("Undo")
   player.follow_hints()
@@ -176,8 +162,9 @@ test "two tabs in different new houses keep each other's words and scores" {
   mansion = second.open(:new(:mansion, 1))
   mansion.read(mansion.way_out()[0])
   first.read(first.way_out()[1])
-  expect half_played(first) == ["Villa 1", "Mansion 1"]
-  expect tallies(first)[0] == "1 solved, 1 with a star."
+  listing = first.listing()
+  expect listing.half_played == ["Villa 1", "Mansion 1"]
+  expect listing.tallies[0] == "3 rooms. 1 solved, 1 with a star."
   expect mansion.open(:new(:villa, 1)).words_read().size == 2
 }
 
@@ -188,6 +175,6 @@ test "if the device is full, the page says so, and keeps a new house's words unt
   player.read(player.way_out()[0])
   expect player.tab.is_visible("Your changes couldn't be saved on this device.")
   player.tab.click("Dismiss")
-  expect half_played(player.open(house_number(3))) == ["Villa 12"]
+  expect player.open(house_number(3)).listing().half_played == ["Villa 12"]
   expect player.open(:new(:villa, 12)).words_read().size == 1
 }

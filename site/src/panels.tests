@@ -1,6 +1,6 @@
 import test_tabs { BoundingBox, BrowserTab, css, open_blank_tab }
 import ./catalog { HouseId, HouseSize }
-import ./helpers { looking_into, start_in }
+import ./helpers { looking_into, start_in, store_progress }
 import ./rules/house { House }
 import ./rules/sending { link_text }
 import ./rules/turn { Turn, play, readable_lines }
@@ -24,7 +24,7 @@ test "a new house shows its title, its par and then its best, and leads to the n
 test "a best that's over the par has no star, and one that's under it is ignored" {
   player = start_in(:new(:villa, 12))
   (words, note) = each((5, "Your best is 5 words."), (3, "Get the cat to the red door."))
-  player.tab.store(:local, "progress", "\{\"fewest_words\":\{\"Villa 12\":{words}}}")
+  store_progress(player.tab, [("Villa 12", words)])
   expect player.tab.texts(css(".note")) == [note]
 }
 
@@ -45,7 +45,7 @@ test "the last mansion can be played on a phone without the house moving, and en
 test "a best from before a house was mended still counts, and its old link opens" {
   set_time_limit(120s)
   tab = start_in(:new(:villa, 12)).tab
-  tab.store(:local, "progress", `{"fewest_words":{"Villa 33":4}}`)
+  store_progress(tab, [("Villa 33", 4)])
   tab.visit("/?house=villa-33&words=get-2-5-down.lob-8-6-up.sis-2-6-right")
   player = looking_into(tab, :new(:villa, 33))
   expect tab.texts(css(".note")) == ["★ Your best is 4 words."]

@@ -1,7 +1,7 @@
 import json
 import random { Rng }
 import test_tabs { becomes_true, css, open_blank_tab, open_tab, wait }
-import ./helpers { Player, house_number, looking_into, start, start_in }
+import ./helpers { Player, house_number, looking_into, start, start_in, store_progress }
 import ./levels
 import ./rules/agreement { Twins, reading_of }
 import ./rules/grid { Line }
@@ -15,14 +15,6 @@ fn read_lemon(player: Player) { player.drag((3, 2), (7, 2)) }
 fn read_tap(player: Player) { player.drag((6, 4), (6, 6)) }
 
 fn read_loops(player: Player) { player.drag((5, 6), (1, 6)) }
-
-// What the list of houses says under each one.
-fn standings(player: Player) -> List<Text> {
-  player.tab.click("Houses")
-  shown = player.tab.texts(css(".street small"))
-  player.tab.click("Close")
-  shown
-}
 
 test "a word that's still falling is kept through a reload, and counts toward the score" {
   set_time_limit(120s)
@@ -41,7 +33,7 @@ test "a word that's still falling is kept through a reload, and counts toward th
   player.reload()
   expect player.words_read().is_empty() and player.compass() == "← Parlor, → Kitchen"
   expect player.shown_row(4) == ".o.....o."
-  expect standings(player)[2] == "★ Out in 2"
+  expect player.listing().standing(3) == "★ Out in 2"
 }
 
 test "each house keeps its own words, and Undo takes them back one at a time" {
@@ -101,11 +93,7 @@ fn back_stairs_kept(words: [Str]) -> Text {
 // Opens house 6 with this saved for it. House 3 has a best of 2, and LEMON.
 fn start_with(line: Str) -> Player {
   tab = open_blank_tab()
-  tab.store(
-    :local,
-    "progress",
-    `{"fewest_words":{"The Door in the Ceiling":2},"last_opened":"Back Stairs"}`,
-  )
+  store_progress(tab, [("The Door in the Ceiling", 2)], last_opened: "Back Stairs")
   tab.store(:local, "words", "{line}\n{lemon_kept}")
   tab.visit("/")
   looking_into(tab, house_number(6))
@@ -135,8 +123,8 @@ test "a house whose words are stale, damaged or a way out opens at its start, an
   )
   expect player.words_read().is_empty() and player.tab.is_disabled("Undo")
   expect player.compass() == "← Parlor, ↑ Library, ↓ Attic"
-  shown = standings(player)
-  expect shown[2] == "★ Out in 2" and shown[5] == "3 words"
+  listing = player.listing()
+  expect listing.standing(3) == "★ Out in 2" and listing.standing(6) == "3 words"
   read_tap(player)
   player.reload()
   expect player.words_read() == ["TAP ↓"]
@@ -145,13 +133,13 @@ test "a house whose words are stale, damaged or a way out opens at its start, an
 
 test "what was saved before words were kept still opens" {
   tab = open_blank_tab()
-  tab.store(:local, "progress", `{"fewest_words":{"Catnap":1},"last_opened":"Back Stairs"}`)
+  store_progress(tab, [("Catnap", 1)], last_opened: "Back Stairs")
   tab.store(:local, "sound", "false")
   tab.visit("/")
   player = looking_into(tab, house_number(6))
   read_tap(player)
   player.reload()
-  expect player.words_read() == ["TAP ↓"] and standings(player)[0] == "★ Out in 1"
+  expect player.words_read() == ["TAP ↓"] and player.listing().standing(1) == "★ Out in 1"
   expect tab.attribute("Sound", "aria-pressed") == "false"
 }
 
@@ -272,7 +260,7 @@ test "a win is kept once there's room, though a save failed and another tab has 
   read_lemon(player)
   player.drag((7, 4), (7, 1))
   player.reload()
-  expect standings(player)[..3] == ["★ Out in 1", "1 word", "★ Out in 2"]
+  expect player.listing().standings[..3] == ["★ Out in 1", "1 word", "★ Out in 2"]
 }
 
 test "a word is kept once there's room, and so are the words that another tab has saved since" {
@@ -315,13 +303,14 @@ test "a win that wasn't saved counts in its tab, and the notice goes once it's s
   player = start()
   player.tab.set_storage_full(true)
   player.drag((2, 7), (4, 7))
-  player.tab.store(:local, "progress", `{"fewest_words":{"Either Way":1}}`)
-  expect standings(player)[..2] == ["★ Out in 1", "★ Out in 1"] and player.tab.is_visible(not_saved)
+  store_progress(player.tab, [("Either Way", 1)])
+  expect player.listing().standings[..2] == ["★ Out in 1", "★ Out in 1"]
+    and player.tab.is_visible(not_saved)
   player.tab.set_storage_full(false)
   player.tab.click("Next house")
   expect becomes_true(2s, () => not player.tab.is_visible(not_saved))
   player.reload()
-  expect standings(player)[..2] == ["★ Out in 1", "★ Out in 1"]
+  expect player.listing().standings[..2] == ["★ Out in 1", "★ Out in 1"]
 }
 
 // What's on the device for a house, which is all that a reload would find.
@@ -446,7 +435,7 @@ fn damage(edit rng: Rng) -> Text {
 test "however some of the saved values are damaged, each of the others still counts" {
   set_time_limit(5m)
   var rng = random.new(1)
-  tab = start().tab
+  player = start()
   for _case in 0..30 {
     var entries = List<Text>(), expected = List<Text>()
     for level in levels.all {
@@ -459,14 +448,12 @@ test "however some of the saved values are damaged, each of the others still cou
     }
 
     last = if rng.chance(0.3) { damage(edit rng) } else { `"Catnap"` }
-    tab.store(
+    player.tab.store(
       :local,
       "progress",
       "\{\"fewest_words\":\{{entries.join(",")}},\"last_opened\":{last}}",
     )
-    tab.click("Houses")
-    expect tab.texts(css(".street small")) == expected
-    tab.click("Close")
+    expect player.listing().standings == expected
   }
 }
 

@@ -1,6 +1,5 @@
-import json
 import test_tabs { css, open_blank_tab, open_tab }
-import ./helpers { house_number, looking_into, start, start_in }
+import ./helpers { house_number, looking_into, start, start_in, store_progress }
 import ./levels
 
 with test_tabs
@@ -11,32 +10,26 @@ test "a win and the house that's open are remembered after a reload" {
   player.open(house_number(7)).tab.reload()
   expect player.tab.texts(css(".story h2")) == ["Round and Round"]
   expect player.tab.count(css(".words-read .blank")) == 3
-  player.tab.click("Houses")
-  expect player.tab.texts(css(".street small"))[..3] == ["★ Out in 1", "1 word", "2 words"]
-  expect player.tab.has_text(css("dialog"), "You've solved 1 of 14.")
+  listing = player.listing()
+  expect listing.standings[..3] == ["★ Out in 1", "1 word", "2 words"]
+  expect listing.summary == "You've solved 1 of 14."
 }
 
 test "a win in one tab keeps what another tab has saved, and a better score replaces a worse" {
   player = start()
-  player.tab.store(:local, "progress", `{"fewest_words":{"Catnap":2,"Either Way":3}}`)
+  store_progress(player.tab, [("Catnap", 2), ("Either Way", 3)])
   player.drag((2, 7), (4, 7))
-  player.tab.click("Houses")
-  expect player.tab.texts(css(".street small"))[..2] == ["★ Out in 1", "Out in 3"]
+  expect player.listing().standings[..2] == ["★ Out in 1", "Out in 3"]
 }
 
 test "a win in more words doesn't replace a better score" {
   player = start_in(house_number(5))
-  player.tab.store(
-    :local,
-    "progress",
-    `{"fewest_words":{"On the Threshold":2},"last_opened":"On the Threshold"}`,
-  )
+  store_progress(player.tab, [("On the Threshold", 2)], last_opened: "On the Threshold")
   player.drag((5, 3), (3, 3))
   player.drag((3, 3), (5, 3))
   player.drag((4, 3), (4, 5))
   expect player.prompt() == "Out in 3 words, and still asleep."
-  player.tab.click("Houses")
-  expect player.tab.texts(css(".street small"))[4] == "★ Out in 2"
+  expect player.listing().standing(5) == "★ Out in 2"
 }
 
 test "progress that makes no sense is ignored" {
@@ -54,27 +47,23 @@ test "picking the house that's half played keeps its words" {
 
 test "a score that's been damaged to nothing doesn't mark a house as solved" {
   player = start()
-  player.tab.store(:local, "progress", `{"fewest_words":{"Catnap":0}}`)
-  player.tab.click("Houses")
-  expect player.tab.texts(css(".street small"))[0] == "1 word"
+  store_progress(player.tab, [("Catnap", 0)])
+  expect player.listing().standing(1) == "1 word"
 }
 
 test "no house shows a score that it can't be done in, and a real win replaces one" {
   set_time_limit(120s)
   player = start()
   for over_par in [1, 0, -9, -1] {
-    scores = Map.of(levels.all, level => (level.title, level.par + over_par))
-    player.tab.store(:local, "progress", "\{\"fewest_words\":{json.encode(scores)}}")
-    player.tab.click("Houses")
+    store_progress(player.tab, levels.all.map(level => (level.title, level.par + over_par)))
+    listing = player.listing()
     solved = if over_par < 0 { 0 } else { levels.all.size }
-    expect player.tab.count(css(".street small"), showing: "Out in") == solved
-    expect player.tab.has_text(css("dialog"), "You've solved {solved} of")
-    player.tab.click("Close")
+    expect listing.standings.count(standing => standing.contains("Out in")) == solved
+    expect listing.summary == "You've solved {solved} of 14."
   }
 
   player.drag((2, 7), (4, 7))
-  player.tab.click("Houses")
-  expect player.tab.texts(css(".street small"))[..2] == ["★ Out in 1", "1 word"]
+  expect player.listing().standings[..2] == ["★ Out in 1", "1 word"]
 }
 
 test "one damaged score costs no other house its best, even after the next save" {
@@ -85,11 +74,10 @@ test "one damaged score costs no other house its best, even after the next save"
   tab.visit("/?house=3")
   player = looking_into(tab, house_number(3))
   for solved in [1, 2] {
-    tab.click("Houses")
-    expect tab.has_text(css("dialog"), "You've solved {solved} of 14.")
-    expect tab.texts(css(".street small"))[0] == "★ Out in 1"
-    expect tab.texts(css(".size .tally"))[1] == "4 rooms. 1 solved, 1 with a star."
-    tab.click("Close")
+    listing = player.listing()
+    expect listing.summary == "You've solved {solved} of 14."
+    expect listing.standing(1) == "★ Out in 1"
+    expect listing.tallies[1] == "4 rooms. 1 solved, 1 with a star."
     if solved == 1 { player.follow_hints() }
     player.reload()
   }
