@@ -20,6 +20,11 @@ test "the blocks, the cat and the door are drawn where the level has them" {
   expect (door.r, door.g, door.b) == (0xd6, 0x3c, 0x3c)
 }
 
+test "the cat is drawn on its square whichever way up it is, and isn't a block" {
+  (number, y, row) = each((3, 2, ".@oooooo."), (4, 1, "..o@.o..."), (5, 3, ".ooooooo@."))
+  expect start_in(house_number(number)).shown_row(y) == row
+}
+
 test "reading CAT swings the parlor alone, and gets the cat out" {
   player = start()
   expect player.compass() == "↓ Parlor, ↓ Kitchen, ↑ Library, → Attic"

@@ -109,12 +109,13 @@ pub fn Player.shown_rows(self) -> List<Text> {
 }
 
 fn Player.shown_at(self, x: F64, y: F64) -> Text {
-  // The cat's glow tints the near edge of a block that's above it.
-  if [0.35, -0.35].any(dy => @color(x - 0.2, y + dy) == cream) { return "o" }
-
-  // The basket turns with gravity, so the cat's back may be in any corner.
+  // The basket turns with gravity, so the cat's back may be in any corner. The cat is looked for
+  // first, since the tip of its tail is as cream as a block.
   corners = [(0.15, -0.08), (0.08, 0.15), (-0.15, 0.08), (-0.08, -0.15)]
-  if corners.any(((dx, dy)) => @color(x + dx, y + dy) == ginger) { "@" } else { "." }
+  if corners.any(((dx, dy)) => @color(x + dx, y + dy) == ginger) { return "@" }
+
+  // The cat's glow tints the near edge of a block that's above it.
+  if [0.35, -0.35].any(dy => @color(x - 0.2, y + dy) == cream) { "o" } else { "." }
 }
 
 pub const cream = TestColor { r: 0xff, g: 0xf3, b: 0xda, a: 255 }
