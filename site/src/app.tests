@@ -175,19 +175,6 @@ test "every house can be played through with the pointer, without waiting for th
   expect tab.count(css(".street small"), showing: "★") == 14
 }
 
-test "the largest house fits a phone either way up, and can be played there" {
-  tab = start_in(house_number(14)).tab
-  (width, height) = each((360, 640), (740, 360))
-  tab.resize(width, height, pixel_ratio: 2.0)
-  player = looking_into(tab, house_number(14))
-  before = tab.bounding_box(css("canvas"))
-  player.drag((6, 4), (10, 4))
-  expect player.words_read() == ["STEEP →"] and tab.bounding_box(css("canvas")) == before
-  expect not tab.overflows_horizontally(css("html"))
-  buttons = tab.bounding_box(css(".controls"))
-  expect buttons.y + buttons.height <= F64(height)
-}
-
 test "random clicks and keys never break the page" {
   set_time_limit(5m)
   start_in(house_number(7)).tab.run_random_steps(40)

@@ -4,6 +4,7 @@ import ./picture/space { Camera }
 import ./rules/grid { Line }
 import ./rules/solver { solve }
 import ./rules/turn { play }
+import ./share { Copier }
 import ./wording
 
 // A tab, the house that it's showing, and where that house's squares are.
@@ -178,4 +179,11 @@ pub fn Player.compass(self) -> Text { @tab.texts(css(".compass li")).join(", ") 
 
 pub fn Player.press(self, keys: Str) {
   for key in keys.words() { @tab.press(key) }
+}
+
+// A browser that won't copy a link.
+pub data RefusingCopier {}
+
+pub RefusingCopier is Copier {
+  fn copy_text(self, _text: Str) -> Copier.copy_text { :refused }
 }

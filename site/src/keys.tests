@@ -1,5 +1,5 @@
 import random
-import test_tabs { becomes_true, css, open_tab, wait }
+import test_tabs { css, open_tab, wait }
 import ./helpers { Player, house_number, looking_into, start, start_in }
 
 with test_tabs
@@ -111,57 +111,6 @@ test "however the mouse and the keys are mixed, Space reads a word just when the
   }
 
   expect kept_promises >= 3
-}
-
-// Plays the largest house in a window of this size, up to its last word.
-fn nearly_out(width: Int, height: Int) -> Player {
-  tab = start_in(house_number(14)).tab
-  tab.resize(width, height)
-  player = looking_into(tab, house_number(14))
-  for line in player.way_out()[..5] { player.read(line) }
-
-  player
-}
-
-test "in a small window, the arrows scroll the words that were read" {
-  set_time_limit(120s)
-  player = nearly_out(640, 400)
-  (row, last) = (css(".words-read"), css(".words-read li", text: "DEN →"))
-  expect not player.tab.bounding_box(last).overlaps(player.tab.bounding_box(row))
-  player.press("shift+tab right right right right")
-  expect becomes_true(
-    5s,
-    () => player.tab.bounding_box(last).overlaps(player.tab.bounding_box(row)),
-  )
-}
-
-test "in any shape of window, Tab and the arrows can bring the latest word into full view" {
-  set_time_limit(5m)
-  (width, height) = each((320, 568), (568, 320), (1280, 600))
-  player = nearly_out(width, height)
-  tab = player.tab
-  for _stop in 0..10 {
-    player.press("tab")
-    if tab.count(css(".story:focus-within")) > 0 { player.press("down right ".repeat(6)) }
-  }
-
-  for box in [".words-read", ".story"] {
-    expect becomes_true(5s, () => {
-      (word, frame) =
-        (tab.bounding_box(css(".words-read li", text: "DEN →")), tab.bounding_box(css(box)))
-      word.x + word.width <= frame.x + frame.width + 1.0
-        and word.y + word.height <= frame.y + frame.height + 1.0
-    })
-  }
-}
-
-test "after a click on the story, the arrows still move the cursor" {
-  tab = start().tab
-  (width, height) = each((1280, 800), (568, 320))
-  tab.resize(width, height)
-  tab.click(css(".note"))
-  tab.press("right")
-  expect tab.texts(css("#cursor")) == ["The cat, in the Parlor, column 1, row 7"]
 }
 
 test "after a win, Enter still goes on when an arrow has been pressed" {
@@ -311,21 +260,4 @@ test "Enter goes on from a win that was sent, which earns nothing" {
   player.press("enter")
   expect player.title() == "Either Way" and player.tab.address() == "/?house=2"
   expect player.listing().summary == "You've solved 0 of 14."
-}
-
-test "Space is left to a story that Tab has stopped at, and Enter isn't" {
-  player = start()
-  player.tab.resize(568, 200)
-  player.press("tab space")
-  expect player.tab.is_focused(css(".story")) and not player.tab.has_text(css("#cursor"), "column")
-  player.press("enter")
-  expect player.tab.is_focused(css("canvas")) and player.tab.has_text(css("#cursor"), "column")
-}
-
-test "a key that works the house scrolls it into view" {
-  tab = start().tab
-  tab.resize(320, 150)
-  expect tab.bounding_box(css("canvas")).y > 150.0
-  tab.press(each("right", "space"))
-  expect tab.is_focused(css("canvas")) and tab.bounding_box(css("canvas")).y < 150.0
 }

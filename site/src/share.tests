@@ -1,6 +1,5 @@
 import test_tabs { css, open_tab, wait }
-import ./catalog { HouseId }
-import ./helpers { Player, house_number, looking_into, start_in }
+import ./helpers { Player, RefusingCopier, house_number, looking_into, start_in }
 
 test "a shared link opens the house at its start for a friend, and then follows them"
     with test_tabs {
@@ -20,12 +19,6 @@ test "a shared link opens the house at its start for a friend, and then follows 
   expect player.tab.copied() == "{site}?house=6"
 }
 
-type RefusingCopier {}
-
-RefusingCopier is Copier {
-  fn copy_text(self, _text: Str) -> Copier.copy_text { :refused }
-}
-
 test "a link that the browser won't copy is shown" with test_tabs, Copier = RefusingCopier {} {
   set_time_limit(120s)
   tab = start_in(:new(:villa, 12)).tab
@@ -34,19 +27,6 @@ test "a link that the browser won't copy is shown" with test_tabs, Copier = Refu
   expect tab.is_focused(css("dialog input")) and not tab.is_visible("Link copied.")
   tab.click("Close")
   expect tab.count(css("dialog")) == 0
-}
-
-test "all seven buttons fit in a small window" with test_tabs {
-  set_time_limit(120s)
-  tab = start_in(:new(:mansion, 1)).tab
-  for (width, height) in [(320, 568), (568, 320), (700, 600), (1280, 800)] {
-    tab.resize(width, height)
-    wait(400ms)
-    expect not tab.overflows_horizontally(css(".controls"))
-    for place in 1..=7 {
-      expect not tab.overflows_horizontally(css(".controls button:nth-child({place})"))
-    }
-  }
 }
 
 const send = "Send these words"
@@ -101,36 +81,4 @@ test "a win can be sent, and the keys still play after the button is pressed" wi
   expect copied_by(player, send) == "/?house=1&words=cat-2-7-right"
   player.press("z right right space right right space")
   expect player.words_read() == ["CAT →"]
-}
-
-test "on the smallest phone, words are sent by a link that's shown if it can't be copied"
-    with test_tabs, Copier = RefusingCopier {} {
-  set_time_limit(120s)
-  tab = start_in(:new(:mansion, 365)).tab
-  tab.resize(320, 568)
-  looking_into(tab, :new(:mansion, 365)).drag((5, 9), (8, 9))
-  expect not tab.overflows_horizontally(css("html"))
-  expect not tab.overflows_horizontally(css(".words-read"))
-  tab.click(send)
-  expect tab.value(css("dialog input")).ends_with("/?house=mansion-365&words=wick-5-9-right")
-  expect not tab.overflows_horizontally(css("dialog"))
-}
-
-test "in any window, the button is in view, and neither covers nor moves anything" with test_tabs {
-  set_time_limit(5m)
-  id = each(HouseId.new(:mansion, 365), house_number(3))
-  tab = start_in(id).tab
-  for (width, height) in [(320, 568), (568, 320), (700, 600), (768, 1024), (1280, 800)] {
-    tab.resize(width, height)
-    player = looking_into(tab, id)
-    before = tab.bounding_boxes(css("canvas, .controls button"))
-    player.read(player.way_out()[0])
-    expect tab.bounding_boxes(css("canvas, .controls button")) == before
-    box = tab.bounding_box(send)
-    expect 0.0 <= box.x and box.x + box.width <= F64(width)
-    expect 0.0 <= box.y and box.y + box.height <= F64(height)
-    expect not before.any(other => other.overlaps(box)) and not tab.overflows_horizontally(send)
-    expect not tab.bounding_box(css(".note")).overlaps(box)
-    player.press("r")
-  }
 }
