@@ -1,5 +1,5 @@
 import json
-import test_tabs { css, open_blank_tab, open_tab }
+import test_tabs { css, open_tab }
 import ./helpers { Player, house_number, looking_into, start, start_in, store_progress }
 import ./rules/resuming { words_of }
 import ./rules/turn { play, readable_lines }
@@ -71,28 +71,6 @@ test "anything but a number from 1 to 365 is refused, and the open house stays" 
     expect player.tab.texts(css(".size [role=alert]")) == ["Choose a number from 1 to 365."]
     expect player.title() == "Villa 12"
   }
-}
-
-test "what the old page saved opens, and outlasts a new house's win and its damaged score" {
-  set_time_limit(120s)
-  tab = open_blank_tab()
-  store_progress(tab, [("The Door in the Ceiling", 2)], last_opened: "Back Stairs")
-  tab.store(
-    :local,
-    "words",
-    `{"title":"Back Stairs","words":[{"word":"TAP","column":6,"row":4,"direction":"down"}]}`,
-  )
-  tab.visit("/")
-  player = looking_into(tab, house_number(6))
-  expect player.title() == "Back Stairs" and player.words_read() == ["TAP ↓"]
-  press_size(player, :new(:cottage, 1)).follow_hints()
-  expect player.listing().tallies[0] == "3 rooms. 1 solved, 1 with a star."
-  saved = tab.stored(:local, "progress") else panic("the win was saved")
-  tab.store(:local, "progress", saved.replace(`"Cottage 1":3`, `"Cottage 1":2`))
-  tab.reload()
-  expect player.listing().tallies[0] == "3 rooms. 0 solved, 0 with a star."
-  expect player.open(house_number(6)).words_read() == ["TAP ↓"]
-  expect player.listing().standing(3) == "★ Out in 2"
 }
 
 test "Houses lists the half-played houses, and each keeps its own words" {

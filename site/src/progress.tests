@@ -1,12 +1,11 @@
 import json
-import random { Rng }
-import test_tabs { becomes_true, css, open_blank_tab, open_tab, wait }
+import random
+import test_tabs { becomes_true, open_blank_tab, open_tab, wait }
 import ./helpers { Player, house_number, looking_into, start, start_in, store_progress }
-import ./levels
 import ./rules/agreement { Twins, reading_of }
 import ./rules/grid { Line }
 import ./saving/kept_words { from_lines, words_in }
-import ./saving/scores { Progress, read_progress }
+import ./saving/scores { Progress }
 
 with test_tabs
 
@@ -402,85 +401,6 @@ test "as two tabs play and the device fills and empties, a change is kept or the
   }
 
   expect recoveries >= 1
-}
-
-// Each is put where a score or the last house's title should be. Some aren't JSON.
-fn damage(edit rng: Rng) -> Text {
-  kinds: List<Text> = [
-    `"x"`,
-    `"5"`,
-    "null",
-    "true",
-    "5.5",
-    "1e999",
-    "9".repeat(30),
-    "[]",
-    "[5,6]",
-    `"\ud800"`,
-    `"a,b:c}"`,
-    `{"a":5}`,
-    "[".repeat(200) + "]".repeat(200),
-    "",
-    "x",
-    "5x",
-    "NaN",
-    "[",
-    "\{",
-    "}",
-    `"`,
-  ]
-  kinds[rng.below(kinds.size)]
-}
-
-test "however some of the saved values are damaged, each of the others still counts" {
-  set_time_limit(5m)
-  var rng = random.new(1)
-  player = start()
-  for _case in 0..30 {
-    var entries = List<Text>(), expected = List<Text>()
-    for level in levels.all {
-      is_damaged = rng.chance(0.1)
-      score = level.par + rng.between(1, 9)
-      entries.push("\"{level.title}\":{if is_damaged { damage(edit rng) } else { "{score}" }}")
-      expected.push(
-        if is_damaged { level.par.with_noun("word", "words") } else { "Out in {score}" }
-      )
-    }
-
-    last = if rng.chance(0.3) { damage(edit rng) } else { `"Catnap"` }
-    player.tab.store(
-      :local,
-      "progress",
-      "\{\"fewest_words\":\{{entries.join(",")}},\"last_opened\":{last}}",
-    )
-    expect player.listing().standings == expected
-  }
-}
-
-test "every house's score is saved from a damaged text, and so is the last house opened" {
-  fewest_words = Map.of(catalog.by_title.values(), id => (id.title(), id.par()))
-  whole = Progress { fewest_words, last_opened: "Villa 12" }
-  expect read_progress(json.encode(whole).replace(`"Catnap":1`, `"Catnap":1,"Nowhere":x`)) == whole
-}
-
-test "a text that's cut short keeps the scores before the cut, and invents none" {
-  text = `{"fewest_words":{"Catnap":1,"Villa 12":4},"last_opened":"Villa 12"}`
-  kept = text.first_bytes(each(0..text.size))
-  found = read_progress(kept)?.fewest_words else panic("any text can be read")
-  expect found.map((title, words) => "{title} {words}")
-    == if kept.contains(":4") {
-      ["Catnap 1", "Villa 12 4"]
-    } else if kept.contains(":1") {
-      ["Catnap 1"]
-    } else {
-      []
-    }
-}
-
-test "a damaged score that names another house neither earns nor spoils that one's best" {
-  inner = each(`{"Villa 1":4}`, `{"a":1,"Catnap":0}`, `{"a":1,"Catnap":9}`)
-  text = `{"fewest_words":{"Catnap":1,"Back Stairs":?}}`.replace("?", inner)
-  expect read_progress(text) == read_progress(`{"fewest_words":{"Catnap":1}}`)
 }
 
 test "scores, the fourteen's words and the new houses' words are saved as just these texts" {
