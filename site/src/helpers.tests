@@ -146,6 +146,17 @@ pub fn Player.read(self, line: Line) {
   @tab.pointer_up()
 }
 
+// The first word of the way out of house 3.
+pub fn read_lemon(player: Player) { player.drag((3, 2), (7, 2)) }
+
+// The first two of house 6.
+pub fn read_tap(player: Player) { player.drag((6, 4), (6, 6)) }
+
+pub fn read_loops(player: Player) { player.drag((5, 6), (1, 6)) }
+
+// What's saved for house 3 after LEMON.
+pub const lemon_kept = `{"title":"The Door in the Ceiling","words":[{"word":"LEMON","column":3,"row":2,"direction":"right"}]}`
+
 // The words of a shortest way out, from the house's start.
 pub fn Player.way_out(self) -> List<Line> { solve(@id.level().house()) else panic("there's a way") }
 
