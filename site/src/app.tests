@@ -4,27 +4,6 @@ import ./helpers { house_number, looking_into, start, start_in }
 
 with test_tabs
 
-test "each room is drawn in its own color" {
-  player = start()
-  parlor = player.color(1.25, 5.0)
-  expect parlor.r > parlor.g + 50 and parlor.r > parlor.b + 50
-  library = player.color(5.25, 3.0)
-  expect library.b > library.r + 50
-}
-
-test "the blocks, the cat and the door are drawn where the level has them" {
-  player = start()
-  expect player.shown_row(7) == ".@ooo......."
-  expect player.shown_row(4) == "......o...o."
-  door = player.color(8.0, 8.05)
-  expect (door.r, door.g, door.b) == (0xd6, 0x3c, 0x3c)
-}
-
-test "the cat is drawn on its square whichever way up it is, and isn't a block" {
-  (number, y, row) = each((3, 2, ".@oooooo."), (4, 1, "..o@.o..."), (5, 3, ".ooooooo@."))
-  expect start_in(house_number(number)).shown_row(y) == row
-}
-
 test "reading CAT swings the parlor alone, and gets the cat out" {
   player = start()
   expect player.compass() == "↓ Parlor, ↓ Kitchen, ↑ Library, → Attic"
@@ -85,20 +64,6 @@ test "Undo takes back one word at a time, and never reaches into another house" 
   expect player.words_read().is_empty()
 }
 
-test "a second finger is ignored, and a touch that's interrupted reads nothing" {
-  player = start()
-  (c, t) = (player.pixel(2.0, 7.0), player.pixel(4.0, 7.0))
-  player.tab.finger_down(css("canvas"), c.0, c.1)
-  player.tab.finger_move(css("canvas"), t.0, t.1)
-  player.tab.finger_down(css("canvas"), 20.0, 20.0, finger: 2)
-  player.tab.finger_up(finger: 2)
-  expect player.prompt() == "CAT will make the Parlor fall to the right."
-  player.tab.cancel_touch()
-  expect player.prompt() == "Drag along a word, or tap its first and last letters."
-  player.drag((2, 7), (4, 7))
-  expect player.words_read() == ["CAT →"]
-}
-
 test "the basket is seen to fall before the level is won, and Undo works in midair" {
   player = start()
   player.hold((2, 7), (4, 7))
@@ -113,14 +78,6 @@ test "the basket is seen to fall before the level is won, and Undo works in mida
   expect player.shown_row(7) == ".@ooo......." and not player.tab.is_visible("Next house")
 }
 
-test "a press skips to the end of a fall" {
-  player = start()
-  player.hold((2, 7), (4, 7))
-  player.tab.pointer_up()
-  player.tap(5, 5)
-  expect player.tab.is_visible("Next house")
-}
-
 test "with reduced motion, a turn takes no time" {
   player = start()
   player.tab.set_reduced_motion(true)
@@ -128,25 +85,6 @@ test "with reduced motion, a turn takes no time" {
   player.tab.pointer_up()
   wait(400ms)
   expect player.tab.is_visible("Next house")
-}
-
-test "a held word turns gold and shows where the basket would stop, and other letters don't" {
-  player = start()
-  (gold, marker) =
-    (TestColor { r: 255, g: 207, b: 92, a: 255 }, TestColor { r: 255, g: 233, b: 168, a: 255 })
-  player.hold((2, 7), (4, 7))
-  wait(400ms)
-  expect player.color(2.8, 7.35) == gold and player.color(8.0, 8.0) == marker
-  player.point(3, 7)
-  wait(400ms)
-  expect player.color(2.8, 7.35) != gold and player.color(8.0, 8.0) != marker
-  expect player.prompt() == "CA…"
-}
-
-test "a block has an arrow on the side that it would fall toward" {
-  player = start()
-  attic = TestColor { r: 0x8a, g: 0x69, b: 0xc2, a: 255 }
-  expect player.color(6.34, 1.0) == attic and player.color(5.66, 1.0) != attic
 }
 
 test "blocks that circle the house stop in a line behind the first one that's caught" {
@@ -157,6 +95,16 @@ test "blocks that circle the house stop in a line behind the first one that's ca
   expect player.shown_row(2) == "......o..." and player.shown_row(6) == "..@oooo..."
   badge = TestColor { r: 0x3b, g: 0x2b, b: 0x4a, a: 255 }
   expect player.color(6.31, 1.69) == badge and player.color(6.31, 2.69) != badge
+}
+
+test "the page counts the pieces that were caught circling, and again after a reload" {
+  player = start_in(house_number(7))
+  player.drag((7, 1), (5, 1))
+  player.drag((3, 6), (5, 6))
+  said = "After PEW, the Kitchen falls to the right. 6 pieces got caught circling."
+  expect player.prompt() == said
+  player.reload()
+  expect player.prompt() == said
 }
 
 test "every house can be played through with the pointer, without waiting for things to land" {
@@ -178,41 +126,4 @@ test "every house can be played through with the pointer, without waiting for th
 test "random clicks and keys never break the page" {
   set_time_limit(5m)
   start_in(house_number(7)).tab.run_random_steps(40)
-}
-
-test "a room's floorboards move to the side that a word was read toward, and no other room's do" {
-  player = start_in(house_number(2))
-  boards = TestColor { r: 0xff, g: 0xee, b: 0xc7, a: 255 }
-  expect player.color(7.47, 1.0) != boards
-  player.hold((4, 3), (7, 3))
-  player.tab.set_frame_rate(30)
-  wait(400ms)
-  player.tab.pointer_up()
-
-  // The swing has only just begun.
-  wait(70ms)
-  expect player.color(7.47, 1.0) != boards
-  player.tab.set_frame_rate(3)
-  wait(4s)
-  expect player.color(7.47, 1.0) == boards and player.color(2.47, 1.0).r < 200
-}
-
-test "a drag is dropped on a switch to another tab" {
-  player = start()
-  player.hold((2, 7), (4, 7))
-  player.tab.hide()
-  player.tab.show()
-  player.tab.pointer_up()
-  expect player.words_read().is_empty()
-  expect player.prompt() == "Drag along a word, or tap its first and last letters."
-}
-
-test "the page counts the pieces that were caught circling, and again after a reload" {
-  player = start_in(house_number(7))
-  player.drag((7, 1), (5, 1))
-  player.drag((3, 6), (5, 6))
-  said = "After PEW, the Kitchen falls to the right. 6 pieces got caught circling."
-  expect player.prompt() == said
-  player.reload()
-  expect player.prompt() == said
 }

@@ -66,7 +66,7 @@ test "there are 365 cottages, villas and mansions, with as many rooms as their p
   expect HouseId.new(:villa, 12).level().title == "Villa 12"
 }
 
-test "no two houses, new or old, share a title, since that's what is saved" {
+test "no two of the 1,109 houses share a title, since that's what is saved" {
   expect by_title.size == 14 + 3 * 365
 }
 
@@ -189,7 +189,7 @@ fn is_rude(house: Model) -> Bool {
   )
 }
 
-test "Villa 249 starts politely, and two links that were rude no longer are" {
+test "nothing rude shows at the start of Villa 249, or in links to Villas 33 and 287" {
   (number, words) = each(
     (249, ""),
     (33, "get-2-5-down.lob-8-6-up.sis-2-6-right"),
@@ -205,7 +205,7 @@ fn can_turn_rude(house: Model) -> Bool {
     or (not house.is_won() and house.words().any(word => can_turn_rude(house.read(word).after)))
 }
 
-test "no house, new or old, spells anything rude in any position that a player can reach" {
+test "none of the 1,109 houses spells anything rude in any position that a player can reach" {
   set_time_limit(10m)
   expect by_title.keys().filter(title => can_turn_rude(twins_of(by_title[title]).model)) == []
 }
@@ -236,7 +236,7 @@ fn checksum(of_mended: Bool) -> Text {
 }
 
 // If this fails, somebody's link now opens a different house.
-test "the new houses are the ones that were first published, or mended since" {
+test "a size and a number are always the same house" {
   expect checksum(false) == "cc817c5ca3c8733a"
   expect checksum(true) == "27841b64395ff832"
 }

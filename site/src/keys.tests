@@ -23,6 +23,19 @@ test "the cursor stops at the edge of the house" {
   expect player.tab.texts(css("#cursor")) == ["C, in the Parlor, column 2, row 7"]
 }
 
+test "a screen reader is told what's under the cursor, and whether it's by the front door" {
+  player = looking_into(open_tab("/?house=3"), house_number(3))
+  for (pressed, told) in [
+    ("space", "The cat, in the Parlor, column 1, row 2"),
+    ("right right right up", "A stair, column 4, row 1"),
+    ("right right", "Nothing, in the Kitchen, by the front door, column 6, row 1"),
+    ("up", "Nothing, in the Kitchen, by the front door, column 6, row 1"),
+  ] {
+    player.press(pressed)
+    expect player.tab.texts(css("#cursor")) == [told]
+  }
+}
+
 test "Escape, Z and R each drop a word that's being dragged" {
   player = start()
   for key in ["escape", "z", "r"] {
@@ -240,19 +253,6 @@ test "a win by touch takes the focus from the last button, so that Enter goes on
   wait(4s)
   player.press("enter")
   expect player.title() == "Either Way"
-}
-
-test "a screen reader is told what's under the cursor, and whether it's by the front door" {
-  player = looking_into(open_tab("/?house=3"), house_number(3))
-  for (pressed, told) in [
-    ("space", "The cat, in the Parlor, column 1, row 2"),
-    ("right right right up", "A stair, column 4, row 1"),
-    ("right right", "Nothing, in the Kitchen, by the front door, column 6, row 1"),
-    ("up", "Nothing, in the Kitchen, by the front door, column 6, row 1"),
-  ] {
-    player.press(pressed)
-    expect player.tab.texts(css("#cursor")) == [told]
-  }
 }
 
 test "Enter goes on from a win that was sent, which earns nothing" {

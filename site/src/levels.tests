@@ -57,10 +57,6 @@ test "Five Opinions has only one good first word, as its note says" {
   expect readable_lines(house).count(line => solve(play(house, line).fall.house) is not none) == 1
 }
 
-test "no two houses share a title, since that's what a score is saved under" {
-  expect Set.of(all.map(level => level.title)).size == all.size
-}
-
 test "NUB, POO and PEE can be read at the start of a house" {
   (number, word, x, y, direction, room) = each(
     (11, "NUB", 2, 7, Direction.up, Room.parlor),
