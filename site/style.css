@@ -1,3 +1,10 @@
+/* This has what looks the same in every window, and then the four layouts:
+
+     upright    a phone, or any window that's narrow or no wider than it's high
+     sideways   a side panel in a short window, such as a phone on its side
+     desktop    a side panel with room to spare
+     laptop     the desktop's panel, closed up so that it never scrolls
+*/
 @import "stet/look";
 
 @palette { color: #8a69c2 }
@@ -17,13 +24,6 @@ body {
 
 .game {
   display: grid;
-  grid-template:
-    "masthead stage" auto
-    "story    stage" 1fr
-    "send     stage" auto
-    "controls stage" auto
-    "controls prompt" auto / min(22rem, 38%) minmax(0, 1fr);
-  height: 100dvh;
   color: var(--cream);
   background: linear-gradient(#12122e, #26215a 55%, #553570);
 }
@@ -39,11 +39,9 @@ h2 {
 
 .masthead {
   grid-area: masthead;
-  padding: 2rem 0 0 2rem;
 }
 
 h1 {
-  font-size: 2.9rem;
   line-height: 1;
 }
 
@@ -73,7 +71,6 @@ canvas:focus-visible {
 
 .story {
   grid-area: story;
-  padding: 2.5rem 0 1rem 2rem;
   overflow-y: auto;
 }
 
@@ -84,51 +81,36 @@ canvas:focus-visible {
   text-transform: uppercase;
 }
 
-.story h2 {
-  margin: 0.2rem 0 0.5rem;
-  font-size: 1.7rem;
-}
-
-.note {
-  font-size: 1.05rem;
-  line-height: 1.5;
-}
-
 .compass,
 .words-read {
   display: flex;
-  flex-wrap: wrap;
-  gap: 0.5rem;
-  margin: 0.6rem 0 0;
   padding: 0;
   list-style: none;
 }
 
 .compass {
-  gap: 0.6rem 1rem;
-  margin: 1.5rem 0 2rem;
+  flex-wrap: wrap;
 }
 
 .compass b {
   display: inline-grid;
   place-items: center;
-  width: 1.7rem;
-  height: 1.7rem;
-  margin-right: 0.15rem;
   border-radius: 50%;
   color: white;
   font-family: "DejaVu Sans", var(--font-sans);
 }
 
+.words-read {
+  margin: 0.6rem 0 0;
+}
+
 .words-read li {
-  min-width: 4.5rem;
-  height: 2.2rem;
-  padding: 0 0.7rem;
   border: 2px solid;
   border-radius: 9px;
   background: var(--cream);
   color: #3b2b4a;
-  font: 700 1rem / 2rem var(--font-heading);
+  font-family: var(--font-heading);
+  font-weight: 700;
   text-align: center;
 }
 
@@ -140,36 +122,15 @@ canvas:focus-visible {
 .controls {
   grid-area: controls;
   display: grid;
-  grid-template-columns: repeat(12, 1fr);
-  gap: 0.5rem;
   align-content: end;
-  padding: 0 0 2rem 2rem;
-}
-
-.send {
-  grid-area: send;
-  margin: 0 0 0.5rem 2rem;
-}
-
-.controls button {
-  grid-column: span 4;
 }
 
 .controls button,
 .send {
   min-height: 2.75rem;
-  padding: 0 0.4rem;
   border-color: rgb(255 255 255 / 0.16);
   background: var(--glass);
   color: inherit;
-}
-
-/* The second row has four buttons, whose labels only fit under their icons. */
-.controls button:nth-child(n + 4) {
-  grid-column: span 3;
-  flex-direction: column;
-  gap: 0.1rem;
-  font-size: 0.7rem;
 }
 
 .controls button:hover:enabled,
@@ -177,19 +138,18 @@ canvas:focus-visible {
   background: rgb(255 255 255 / 0.18);
 }
 
-/* Its height is fixed, so that a longer sentence can't move the house under a finger. */
+/* Each layout fixes its height, so that a longer sentence can't move the house under a finger. */
 .prompt {
   grid-area: prompt;
   display: flex;
   gap: 1rem;
   align-items: center;
   justify-content: center;
-  height: 4.5rem;
-  padding: 0 1rem 1rem;
 }
 
 .prompt p {
-  font: 1.3rem / 1.2 var(--font-heading);
+  font-family: var(--font-heading);
+  line-height: 1.2;
   text-align: center;
 }
 
@@ -239,180 +199,287 @@ dialog.modal h2 {
   font-size: 1.7rem;
 }
 
-/* On a laptop, the panel closes up so that it never scrolls. Its gaps grow with the window. */
-@media (min-width: 1280px) and (36rem < height <= 54rem) {
-  .game {
-    --spare: calc(100dvh - 36rem);
-  }
+/* UPRIGHT. The house goes between the words and one row of buttons, and everything else is small
+   to leave it room. A window has this layout unless it's one of those below. */
 
-  .masthead {
-    padding-top: calc(1rem + var(--spare) * 0.05);
-  }
-
-  h1 {
-    font-size: 1.7rem;
-  }
-
-  .story {
-    padding-top: calc(0.6rem + var(--spare) * 0.1);
-    padding-bottom: 0;
-  }
-
-  .story h2 {
-    margin: 0 0 0.2rem;
-    font-size: 1.5rem;
-  }
-
-  .note {
-    font-size: 1rem;
-    line-height: 1.35;
-  }
-
-  .compass {
-    row-gap: 0.35rem;
-    margin: calc(0.6rem + var(--spare) * 0.06) 0;
-  }
-
-  .controls {
-    padding-bottom: calc(0.75rem + var(--spare) * 0.07);
-  }
+.game {
+  grid-template:
+    "masthead" auto
+    "story"    auto
+    "stage"    minmax(19rem, 1fr)
+    "prompt"   auto
+    "controls" auto / minmax(0, 1fr);
+  min-height: 100dvh;
 }
 
-/* On a phone or an upright tablet, the house goes between the words and the buttons. */
-@media (max-aspect-ratio: 1 / 1), (max-width: 35rem) {
+.masthead {
+  padding: 0.75rem 1rem 0;
+}
+
+h1 {
+  font-size: 1.4rem;
+}
+
+.story {
+  padding: 0.6rem 1rem 0;
+}
+
+/* The padding leaves room for Send. */
+.story h2 {
+  margin: 0;
+  padding-right: 4.25rem;
+  font-size: 1.2rem;
+}
+
+.note {
+  font-size: 0.875rem;
+  line-height: 1.35;
+}
+
+.compass {
+  gap: 0.25rem 0.5rem;
+  margin: 0.5rem 0 0;
+  font-size: 0.7rem;
+}
+
+.compass b {
+  width: 1.15rem;
+  height: 1.15rem;
+}
+
+.par {
+  display: none;
+}
+
+/* The words scroll, since a second row would push the house down in the middle of a game. */
+.words-read {
+  gap: 0.25rem;
+  overflow-x: auto;
+  scrollbar-width: none;
+}
+
+.words-read li {
+  flex: none;
+  min-width: 3rem;
+  height: 1.5rem;
+  padding: 0 0.25rem;
+  font-size: 0.7rem;
+  line-height: 1.25rem;
+}
+
+.prompt {
+  height: 3.5rem;
+  padding: 0 1rem;
+}
+
+.prompt p {
+  font-size: 1.05rem;
+}
+
+.controls {
+  grid-template-columns: repeat(7, 1fr);
+  gap: 0.3rem;
+  padding: 0 0.5rem 0.5rem;
+}
+
+.controls button {
+  flex-direction: column;
+  gap: 0.1rem;
+  height: 3rem;
+  padding: 0;
+  font-size: 0.7rem;
+}
+
+/* Send goes beside the house's title, since a row of its own would move the house. */
+.send {
+  grid-area: story;
+  place-self: start end;
+  width: 4.5rem;
+  margin: 0.25rem 0.5rem -0.5rem 0;
+  padding: 0;
+  font-size: 0.7rem;
+  white-space: normal;
+}
+
+.send svg {
+  display: none;
+}
+
+/* The other three layouts put the words and two rows of buttons in a panel beside the house. */
+@media (aspect-ratio > 1 / 1) and (width > 35rem) {
   .game {
     grid-template:
-      "masthead" auto
-      "story" auto
-      "stage" minmax(19rem, 1fr)
-      "prompt" auto
-      "controls" auto / minmax(0, 1fr);
-    height: auto;
-    min-height: 100dvh;
-  }
-
-  .controls {
-    grid-template-columns: repeat(7, 1fr);
-  }
-
-  .controls button:nth-child(n) {
-    grid-column: auto;
-  }
-}
-
-/* Wherever space is short, everything but the house gives way. */
-@media (max-aspect-ratio: 1 / 1), (max-width: 35rem), (max-height: 36rem) {
-  .masthead {
-    padding: 0.75rem 1rem 0;
-  }
-
-  h1 {
-    font-size: 1.4rem;
-  }
-
-  .story {
-    padding: 0.6rem 1rem 0;
+      "masthead stage" auto
+      "story    stage" 1fr
+      "send     stage" auto
+      "controls stage" auto
+      "controls prompt" auto / min(22rem, 38%) minmax(0, 1fr);
+    height: 100dvh;
   }
 
   .story h2 {
-    margin: 0;
-    font-size: 1.2rem;
+    padding-right: 0;
   }
 
-  .note {
-    font-size: 0.875rem;
-    line-height: 1.35;
-  }
-
-  .compass {
-    gap: 0.25rem 0.5rem;
-    margin: 0.5rem 0 0;
-    font-size: 0.7rem;
-  }
-
-  .compass b {
-    width: 1.15rem;
-    height: 1.15rem;
-    margin: 0;
-  }
-
-  .par {
-    display: none;
-  }
-
-  /* A second row would push the house down in the middle of a game. */
-  .words-read {
-    flex-wrap: nowrap;
-    gap: 0.25rem;
-    overflow-x: auto;
-    scrollbar-width: none;
-  }
-
-  .words-read li {
-    flex: none;
-    min-width: 3rem;
-    height: 1.5rem;
-    padding: 0 0.25rem;
-    font-size: 0.7rem;
-    line-height: 1.25rem;
-  }
-
-  .prompt {
-    height: 3.5rem;
-    padding-bottom: 0;
-  }
-
-  .prompt p {
-    font-size: 1.05rem;
-  }
-
+  /* Twelve columns divide evenly into the first row's three buttons, and the second's four. */
   .controls {
-    gap: 0.3rem;
-    padding: 0 0.5rem 0.5rem;
+    grid-template-columns: repeat(12, 1fr);
   }
 
   .controls button {
-    flex-direction: column;
-    gap: 0.1rem;
-    height: 3rem;
-    padding: 0;
-    font-size: 0.7rem;
+    grid-column: span 3;
   }
 
-  /* A row of its own would move the house, or hide the words. */
-  .send {
-    place-self: start end;
-    width: 4.5rem;
-    margin: 0.25rem 0.5rem -0.5rem 0;
-    padding: 0;
-    font-size: 0.7rem;
-    white-space: normal;
+  .controls button:nth-child(-n + 3) {
+    grid-column: span 4;
   }
 
-  .send svg {
-    display: none;
-  }
-}
+  /* SIDEWAYS. Everything is as small as it is upright. The house's title can scroll away, so Send
+     goes beside the game's name. */
+  @media (height <= 36rem) {
+    .send {
+      grid-area: masthead;
+    }
 
-/* So Send goes beside a heading, which always leaves room for it. Upright, that's the house's. */
-@media (max-aspect-ratio: 1 / 1), (max-width: 35rem) {
-  .send {
-    grid-area: story;
-  }
-
-  .story h2 {
-    padding-right: 4.25rem;
-  }
-}
-
-/* On its side, the house's heading scrolls, so it's the game's. */
-@media (aspect-ratio > 1 / 1) and (width > 35rem) and (max-height: 36rem) {
-  .send {
-    grid-area: masthead;
+    h1 {
+      padding-right: 4.25rem;
+      font-size: 1.05rem;
+    }
   }
 
-  h1 {
-    padding-right: 4.25rem;
-    font-size: 1.05rem;
+  /* DESKTOP. Everything is full size, the par shows, the words wrap, and Send has its own row.
+     `revert-layer` gives a button back what Stet's look gives it. */
+  @media (height > 36rem) {
+    .masthead {
+      padding: 2rem 0 0 2rem;
+    }
+
+    h1 {
+      font-size: 2.9rem;
+    }
+
+    .story {
+      padding: 2.5rem 0 1rem 2rem;
+    }
+
+    .story h2 {
+      margin: 0.2rem 0 0.5rem;
+      font-size: 1.7rem;
+    }
+
+    .note {
+      font-size: 1.05rem;
+      line-height: 1.5;
+    }
+
+    .compass {
+      gap: 0.6rem 1rem;
+      margin: 1.5rem 0 2rem;
+      font-size: inherit;
+    }
+
+    .compass b {
+      width: 1.7rem;
+      height: 1.7rem;
+      margin-right: 0.15rem;
+    }
+
+    .par {
+      display: block;
+    }
+
+    .words-read {
+      flex-wrap: wrap;
+      gap: 0.5rem;
+      overflow-x: visible;
+    }
+
+    .words-read li {
+      flex: initial;
+      min-width: 4.5rem;
+      height: 2.2rem;
+      padding: 0 0.7rem;
+      font-size: 1rem;
+      line-height: 2rem;
+    }
+
+    .prompt {
+      height: 4.5rem;
+      padding-bottom: 1rem;
+    }
+
+    .prompt p {
+      font-size: 1.3rem;
+    }
+
+    .controls {
+      gap: 0.5rem;
+      padding: 0 0 2rem 2rem;
+    }
+
+    .controls button {
+      height: auto;
+      padding: 0 0.4rem;
+    }
+
+    /* Only the first row has room for a label beside its icon. */
+    .controls button:nth-child(-n + 3) {
+      flex-direction: row;
+      gap: revert-layer;
+      font-size: revert-layer;
+    }
+
+    .send {
+      grid-area: send;
+      place-self: auto;
+      width: auto;
+      margin: 0 0 0.5rem 2rem;
+      padding: 0 0.4rem;
+      font-size: revert-layer;
+      white-space: revert-layer;
+    }
+
+    .send svg {
+      display: revert-layer;
+    }
+
+    /* LAPTOP. The headings and gaps are smaller, and the gaps grow with the window. */
+    @media (width >= 1280px) and (height <= 54rem) {
+      .game {
+        --spare: calc(100dvh - 36rem);
+      }
+
+      .masthead {
+        padding-top: calc(1rem + var(--spare) * 0.05);
+      }
+
+      h1 {
+        font-size: 1.7rem;
+      }
+
+      .story {
+        padding-top: calc(0.6rem + var(--spare) * 0.1);
+        padding-bottom: 0;
+      }
+
+      .story h2 {
+        margin: 0 0 0.2rem;
+        font-size: 1.5rem;
+      }
+
+      .note {
+        font-size: 1rem;
+        line-height: 1.35;
+      }
+
+      .compass {
+        row-gap: 0.35rem;
+        margin: calc(0.6rem + var(--spare) * 0.06) 0;
+      }
+
+      .controls {
+        padding-bottom: calc(0.75rem + var(--spare) * 0.07);
+      }
+    }
   }
 }
