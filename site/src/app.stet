@@ -25,7 +25,7 @@ view Page() {
     <Controls on.houses={navigation.show_houses()} on.rules={navigation.show_rules()}/>
     if navigation.topic == :houses {
       <Modal title="Houses" on.close={navigation.close_dialog()}>
-        <Street on.choose={navigation.choose_level(value)}/>
+        <Street on.choose={navigation.choose_house(value)}/>
       </Modal>
     }
     if navigation.topic == :rules {

@@ -64,7 +64,7 @@ test "Undo takes back one word at a time, and never reaches into another house" 
   expect player.words_read().is_empty()
 }
 
-test "the basket is seen to fall before the level is won, and Undo works in midair" {
+test "the basket is seen to fall before the house is won, and Undo works in midair" {
   player = start()
   player.hold((2, 7), (4, 7))
   player.tab.pointer_up()

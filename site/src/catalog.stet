@@ -11,6 +11,9 @@ pub table HouseSize | title: Str | rooms: Int | par: Int {
 pub const last_number = 365
 pub type Number = Int where 1 <= it <= last_number
 pub type Index = Int where 0 <= it < levels.all.size
+
+// Which of the 1,109 houses this is. `level()` gives its puzzle. An Index counts from 0, so the
+// page's house 6 is `:original(5)`.
 pub type HouseId = original(Index) | new(HouseSize, Number)
 
 // Line 12 is house 12. People have scores and links for these, so a line mustn't change or move.

@@ -52,7 +52,7 @@ pub live selected = @selection.line(@house)
 pub live preview = turn_if_read()
 
 // Each turn was played in the house that the one before it left, through any undo or change of
-// level, so the rules that are proved of `play` hold of the whole game.
+// house, so the rules that are proved of `play` hold of the whole game.
 tested claim every i, turn in @played {
   before = @played.get(i - 1)?.fall.house else @first_house
   not before.is_cat_out() and ((play(before, turn.line) == turn) catch _ { false })
@@ -150,7 +150,7 @@ fn read_line(line: Line) {
     return
   }
 
-  tidy()
+  clear_marks_and_messages()
   @history.change(edit @played, it => it.push(turn))
   @seconds = 0.0
   sound.word(turn)
@@ -161,25 +161,25 @@ fn read_line(line: Line) {
 pub fn ask_for_hint() {
   if @is_won { return }
   given = copy @hint
-  tidy()
+  clear_marks_and_messages()
   @hint = hints.next([@first_house] + @played.map(turn => turn.fall.house), given)
 }
 
 pub fn take_back() {
-  tidy()
+  clear_marks_and_messages()
   if @history.undo(edit @played) { keep_words() }
 }
 
 // Starting over can be undone too.
 pub fn start_over() {
-  tidy()
+  clear_marks_and_messages()
   if @played.is_empty() { return }
   @history.change(edit @played, it => it.clear())
   keep_words()
 }
 
-pub fn open_level(id: HouseId) {
-  tidy()
+pub fn open_house(id: HouseId) {
+  clear_marks_and_messages()
   progress.catch_up()
   @house_id = id
   @sent = []
@@ -203,8 +203,9 @@ fn history_of(kept: [Turn]) -> History<List<Turn>> {
   steps
 }
 
-// Forgets all that was only about the house as it stood.
-fn tidy() {
+// Forgets the selection, the hint, the refusal and the link's notice, and ends any fall that's
+// being shown. The words, the cursor and what can be undone all stay.
+fn clear_marks_and_messages() {
   @selection = :idle
   @refusal = none
   @link_notice = none

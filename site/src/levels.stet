@@ -1,12 +1,16 @@
-// The houses, in the order that they're played. rules/sketch.stet says how to read the sketches.
+// The fourteen houses, in the order that they're played. Links go by a house's place in this list,
+// and what's saved goes by its title, so neither can change. rules/sketch.stet says how to read the
+// sketches.
 import ./rules/grid { Direction }
 import ./rules/house { House }
 import ./rules/plan { Room }
 import ./rules/sketch
 
-// `par` is the fewest words that get the cat out.
+// A Level is a puzzle as it was set, and never changes. A House is one position in playing it, and
+// each word gives another. `par` is the fewest words that get the cat out.
 pub data Level { title: Text, note: Text, par: Int, gravity: List<(Room, Direction)>, sketch: Text }
 
+// The position that play starts from.
 pub fn Level.house(self) -> House { sketch.build(@sketch, @gravity) }
 
 pub const all: List<Level> = [

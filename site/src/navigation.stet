@@ -9,7 +9,7 @@ pub type Topic = houses | rules
 pub var topic: Topic? = none
 
 pub fn go_on() {
-  if game.house_id.next() is some(next) { game.open_level(next) } else { show_houses() }
+  if game.house_id.next() is some(next) { game.open_house(next) } else { show_houses() }
 }
 
 pub fn show_houses() {
@@ -21,8 +21,8 @@ pub fn show_rules() { @topic = :rules }
 
 pub fn close_dialog() { @topic = none }
 
-pub fn choose_level(id: HouseId) {
+pub fn choose_house(id: HouseId) {
   // Picking the house that's already open is a way to close the list, and shouldn't lose any work.
-  if id != game.house_id or game.is_won { game.open_level(id) }
+  if id != game.house_id or game.is_won { game.open_house(id) }
   close_dialog()
 }

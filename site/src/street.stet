@@ -25,16 +25,16 @@ pub view Street(on.choose: HouseId) {
       >
         <Thumbnail level={level}/>
         <strong>"{index + 1}. {level.title}"</strong>
-        <small>{standing(level, progress.best(id))}</small>
+        <small>{standing(id)}</small>
         if progress.is_half_played(id) { <span class="mark">"Half played"</span> }
       </button>
     }
   </div>
 }
 
-fn standing(level: Level, best: Int?) -> Text {
-  words = best else return level.par.with_noun("word", "words")
-  star = if words <= level.par { "★ " } else { "" }
+fn standing(id: HouseId) -> Text {
+  words = progress.best(id) else return id.par().with_noun("word", "words")
+  star = if progress.has_star(id) { "★ " } else { "" }
   "{star}Out in {words}"
 }
 

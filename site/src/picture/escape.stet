@@ -1,4 +1,4 @@
-// The end of a level, when the basket leaves the door and floats off under balloons.
+// A win, when the basket leaves the door and floats off under balloons.
 import browser
 import ../rules/grid { Spot }
 import ../rules/plan { Plan }

@@ -5,7 +5,7 @@ import ../rules/plan { Plan }
 import ./paint { Pen, disc, fill, placed, squares, stroke }
 import ./space { Point, angle_of, corners, middle }
 
-// This is measured from the middle of a squares, so the walls of two rooms meet in the one between.
+// This is measured from the middle of a square, so the walls of two rooms meet in the one between.
 const wall_reach = 1.0
 
 pub fn draw(pen: Pen, plan: Plan, clock: F64) {

@@ -20,7 +20,7 @@ pub fn draw(pen: Pen, plan: Plan) {
   }
 }
 
-// Whether someone could stand on this squares, if `down` were down.
+// Whether someone could stand on this square, if `down` were down.
 fn is_tread(plan: Plan, spot: Spot, down: Direction) -> Bool {
   plan.tile(spot) == :stair and plan.room_at(spot.toward(down, steps: -1)) is not none
 }

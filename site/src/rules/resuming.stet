@@ -24,14 +24,14 @@ pub fn resume(start: House, kept: [KeptWord]) -> List<Turn> {
   claim never panics
 
   // Whatever was kept, the turns are real ones, from the start, and none of them is a win.
-  claim is_half_played(start, result)
+  claim is_unwon_game(start, result)
 
   // They're just the words that were kept, in the same places, or there are none.
   claim result.is_empty() or are_words_of(kept, result)
 
   // A game that was really played comes back whole.
   claim every turns: List<Turn> {
-    if is_half_played(start, turns) and are_words_of(kept, turns) { identical(result, turns) }
+    if is_unwon_game(start, turns) and are_words_of(kept, turns) { identical(result, turns) }
   }
 
   played = read_again(start, kept)
@@ -51,7 +51,7 @@ pub fn read_again(start: House, kept: [KeptWord]) -> List<Turn> {
   var played = List<Turn>()
   for i, it in kept {
     invariant is_game(start, played)
-    invariant if i < kept.size { is_half_played(start, played) }
+    invariant if i < kept.size { is_unwon_game(start, played) }
     invariant every turns: List<Turn> {
       if is_game(start, turns) and are_words_of(kept, turns) { identical(played, turns[..i]) }
     }
@@ -83,7 +83,8 @@ pub spec fn is_game(start: House, turns: [Turn]) -> Bool {
   }
 }
 
-spec fn is_half_played(start: House, turns: [Turn]) -> Bool {
+// A game in which no turn gets the cat out. It may have no turns at all.
+spec fn is_unwon_game(start: House, turns: [Turn]) -> Bool {
   is_game(start, turns) and every turn in turns { not turn.fall.house.is_cat_out() }
 }
 
